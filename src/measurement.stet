@@ -1,0 +1,32 @@
+// What a base station measures. Each range is what its field in a frame can hold.
+
+pub const satellite_count = 64
+pub const signal_count = 32
+
+pub type Satellite = distinct Int where 1 <= Int(it) <= satellite_count
+pub type Signal = distinct Int where 1 <= Int(it) <= signal_count
+
+pub type Meters = Decimal(3)
+pub type Cycles = Decimal(3)
+pub type Range = Meters where 0 <= it <= 1_099_511_627.775
+pub type Phase = Cycles where -549_755_813.888 <= it <= 549_755_813.887
+
+// One signal of one satellite.
+pub data Cell { satellite: Satellite, signal: Signal }
+
+// A pseudorange, a carrier phase, and the signal's strength in dB-Hz.
+pub data Reading { range: Range, phase: Phase, strength: u8 }
+
+pub data Measurement { cell: Cell, reading: Reading }
+
+// Cells are sent by satellite, and then by signal.
+pub fn Cell.is_before(self, other: Cell) -> Bool {
+  @satellite < other.satellite or (@satellite == other.satellite and @signal < other.signal)
+}
+
+// Whether the measurements are in the order of sending, with no cell twice.
+pub spec fn are_in_order(measurements: [Measurement]) -> Bool {
+  every j in 0..measurements.size {
+    every i in 0..j { measurements[i].cell.is_before(measurements[j].cell) }
+  }
+}

@@ -1,0 +1,26 @@
+// Values that several modules' tests use.
+import ./measurement { Cell, Cycles, Measurement, Meters, Reading, Satellite, Signal }
+
+// Each cell has a reading of its own, so one that lands in another cell is noticed.
+pub fn measured(satellite: Int, signal: Int) -> Measurement {
+  Measurement {
+    cell: Cell { satellite: Satellite(satellite), signal: Signal(signal) },
+    reading: Reading {
+      range: Meters(satellite * 100 + signal),
+      phase: Cycles(-signal * 100 - satellite),
+      strength: u8(satellite + signal),
+    },
+  }
+}
+
+// Returns the first `signals` signals of each of the first `satellites` satellites.
+pub fn sky(satellites: Int, signals: Int) -> List<Measurement> {
+  List.filled_by(satellites * signals, i => measured(i / signals + 1, i % signals + 1))
+}
+
+// Sorts generated measurements, and keeps one for each cell.
+pub fn in_order(measurements: [Measurement]) -> List<Measurement> {
+  var sorted = measurements.sorted_by(each => (each.cell.satellite, each.cell.signal))
+  sorted.dedup_by(each => each.cell)
+  sorted
+}
