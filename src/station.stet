@@ -1,0 +1,75 @@
+// Base stations, and how one is told from another.
+import crc
+import cursor
+import ./fields
+
+pub type Station = distinct u16
+
+// Earth-centered, earth-fixed meters, as far as five bytes can hold.
+pub type FineMeters = Decimal(4)
+pub type Coordinate = FineMeters where -54_975_581.3888 <= it <= 54_975_581.3887
+pub data Position { x: Coordinate, y: Coordinate, z: Coordinate }
+
+// A station at one position. Its number alone isn't enough, since a crew moves its base along the
+// road without renumbering it, and the next crew may use the same number. So measurements carry a
+// fingerprint of the position too.
+pub data Base { station: Station, fingerprint: u32 }
+
+pub data Site { station: Station, position: Position }
+
+pub fn Site.base(self) -> Base {
+  claim result.station == @station
+
+  var bytes = List<u8>()
+  put_position(edit bytes, @position)
+  Base { station: @station, fingerprint: crc.crc32(0, bytes) }
+}
+
+// This is added to a coordinate's ten-thousandths, so that the number sent is never negative.
+const coordinate_offset = 1 << 39
+
+pub spec fn position_bytes(position: Position) -> List<u8> {
+  claim result.size == 15
+
+  coordinate_bytes(position.x) + coordinate_bytes(position.y) + coordinate_bytes(position.z)
+}
+
+pub fn put_position(edit out: List<u8>, position: Position) {
+  claim out == old out + position_bytes(position)
+
+  fields.put(edit out, position.x.units + coordinate_offset, 5)
+  fields.put(edit out, position.y.units + coordinate_offset, 5)
+  fields.put(edit out, position.z.units + coordinate_offset, 5)
+}
+
+pub fn next_position(edit input: cursor.Cursor) -> Position {
+  claim every sent: Position {
+    if (old input.rest).starts_with(position_bytes(sent)) {
+      succeeds and result == sent and old input.rest == position_bytes(sent) + input.rest
+    }
+  }
+
+  x = next_coordinate(edit input)
+  y = next_coordinate(edit input)
+  Position { x, y, z: next_coordinate(edit input) }
+}
+
+spec fn coordinate_bytes(coordinate: Coordinate) -> List<u8> {
+  big_endian_bytes(coordinate.units + coordinate_offset, 5)
+}
+
+fn next_coordinate(edit input: cursor.Cursor) -> Coordinate {
+  claim every sent: Coordinate {
+    if (old input.rest).starts_with(coordinate_bytes(sent)) {
+      succeeds and result == sent and old input.rest == coordinate_bytes(sent) + input.rest
+    }
+  }
+
+  FineMeters.units(input.be_uint(5) - coordinate_offset)
+}
+
+test "a base that's moved by the least amount is another base" {
+  here = Site { station: 7, position: Position { x: 1, y: 2, z: 3 } }
+  moved = Site { station: 7, position: Position { x: 1, y: 2, z: 3.0001 } }
+  expect here.base() != moved.base()
+}

@@ -1,0 +1,23 @@
+// Times as frames carry them.
+import time
+
+// Milliseconds since the start of 1970 in UTC, up to the end of the year 9999.
+pub const latest = 253_402_300_799_999
+pub type Time = Int where 0 <= it <= latest
+
+// Reads an RFC 3339 timestamp. One that's finer than a millisecond is refused, since rounding could
+// merge two instants.
+pub fn parse(text: Str) -> Time? {
+  (seconds, nanos) = time.Timestamp.parse(text).to_parts() catch _ { return none }
+  if nanos % 1_000_000 != 0 { return none }
+  Time.of(seconds * 1000 + nanos / 1_000_000)
+}
+
+pub fn format(at: Time) -> Text { time.format(Moment.from_ms(at)) }
+
+test "a time reads back" (at: Time) { expect parse(format(at)) == at }
+
+test "a time that a frame can't carry is refused" {
+  expect parse("1970-01-01T01:00:01.5+01:00") == 1500
+  expect parse(each("1969-12-31T23:59:59.999Z", "2027-01-07T08:00:00.0001Z", "08:00", "")) is none
+}
