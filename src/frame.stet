@@ -1,0 +1,101 @@
+// Radio frames. A broadcast is a series of them, with nothing in between.
+//
+//   1 byte    0xb7
+//   2 bytes   the size of the message
+//   n bytes   the message
+//   4 bytes   the CRC-32 of all the above
+import crc
+import ./message { Message }
+
+pub const max_bytes = 1024
+const sync: u8 = 0xb7
+const head_bytes = 3
+const checksum_bytes = 4
+pub const overhead_bytes = head_bytes + checksum_bytes
+
+pub fn encode(sent: Message) -> List<u8> {
+  claim result.size == overhead_bytes + message.encode(sent).size
+
+  wrap(message.encode(sent))
+}
+
+// A run of bytes that belong to no good frame.
+pub data Damage { offset: Size, size: Size }
+pub type Piece = good(Message) | damaged(Damage)
+
+// Visits a broadcast's messages and the damage between them, in order.
+pub fn scan<E>(broadcast: [u8], visit: fn(Piece) fails E) fails E {
+  var at = 0, accounted_for = 0
+  while at < broadcast.size {
+    // A damaged frame's size can't be trusted, so the next frame may start at any byte.
+    found = decode(broadcast[at..]) else {
+      at += 1
+      continue
+    }
+
+    if at > accounted_for {
+      visit(:damaged(Damage { offset: accounted_for, size: at - accounted_for }))
+    }
+
+    visit(:good(found.message))
+    accounted_for = at + found.size
+
+    // A frame that lost its last byte still passes if that equals the next frame's first byte. So
+    // the search goes on from inside the checksum, or that next frame would be missed.
+    at = accounted_for - checksum_bytes
+  }
+
+  if accounted_for < broadcast.size {
+    visit(:damaged(Damage { offset: accounted_for, size: broadcast.size - accounted_for }))
+  }
+}
+
+// A frame reads back as the message that was sent, whatever follows it.
+pub proof fn reads_back(sent: Message, broadcast: List<u8>) {
+  require message.is_in_order(sent)
+  claim if encode(sent) returns bytes {
+    if broadcast.starts_with(bytes) {
+      decode(broadcast) is some(found) and found.message == sent and found.size == bytes.size
+    }
+  }
+}
+
+data Found { message: Message, size: Size }
+
+// Returns the frame that the bytes start with, if it's a good one.
+fn decode(bytes: [u8]) -> Found? {
+  payload = try unwrap(bytes)
+  heard = message.decode(payload) catch _ { return none }
+  Found { message: heard, size: overhead_bytes + payload.size }
+}
+
+spec fn wrapped(payload: [u8]) -> List<u8> {
+  checked = [sync] + big_endian_bytes(payload.size, 2) + payload
+  checked + big_endian_bytes(Int(crc.crc32_of(0, checked)), 4)
+}
+
+fn wrap(payload: [u8]) -> List<u8> {
+  require payload.size <= max_bytes - overhead_bytes
+  claim result == wrapped(payload)
+
+  var out: List<u8> = [sync]
+  out.put_be16(u16(payload.size))
+  out.extend(payload)
+  out.put_be32(crc.crc32(0, out))
+  out
+}
+
+fn unwrap(bytes: [u8]) -> [u8]? {
+  claim every payload: List<u8> {
+    if payload.size <= max_bytes - overhead_bytes and bytes.starts_with(wrapped(payload)) {
+      result is some(found) and found == payload
+    }
+  }
+
+  if bytes.first() != sync { return none }
+  end = head_bytes + Int(try bytes.be16(1))
+  if end + checksum_bytes > max_bytes { return none }
+  checksum = try bytes.be32(end)
+  if checksum != crc.crc32(0, bytes[..end]) { return none }
+  bytes[head_bytes..end]
+}
