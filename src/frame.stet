@@ -14,6 +14,8 @@ const checksum_bytes = 4
 pub const overhead_bytes = head_bytes + checksum_bytes
 
 pub fn encode(sent: Message) -> List<u8> {
+  // Readings that were out of order would be decoded into each other's cells.
+  proved require message.is_in_order(sent)
   claim result.size == overhead_bytes + message.encode(sent).size
 
   wrap(message.encode(sent))

@@ -30,3 +30,27 @@ pub spec fn are_in_order(measurements: [Measurement]) -> Bool {
     every i in 0..j { measurements[i].cell.is_before(measurements[j].cell) }
   }
 }
+
+// One instant's measurements.
+pub type MeasurementSet { pub readonly items: List<Measurement> = [] }
+  claim are_in_order(@items)
+
+pub fn MeasurementSet.new() -> MeasurementSet { MeasurementSet {} }
+
+// Returns false if the cell has a reading already.
+pub fn MeasurementSet.add(edit self, added: Measurement) -> Bool {
+  claim result == every each in old @items { each.cell != added.cell }
+  claim if result { is_permutation(@items, old @items + [added]) } else { @items == old @items }
+
+  var at = @items.size
+  while at > 0 and added.cell.is_before(@items[at - 1].cell) {
+    invariant 0 <= at <= @items.size
+    invariant every later in at..@items.size { added.cell.is_before(@items[later].cell) }
+
+    at -= 1
+  }
+
+  if at > 0 and @items[at - 1].cell == added.cell { return false }
+  @items.insert(at, added)
+  true
+}

@@ -1,5 +1,12 @@
 // Values that several modules' tests use.
-import ./measurement { Cell, Cycles, Measurement, Meters, Reading, Satellite, Signal }
+import ./frame
+import ./measurement {
+  Cell, Cycles, Measurement, MeasurementSet, Meters, Reading, Satellite, Signal,
+}
+import ./message { Message }
+import ./packer { Observation }
+import ./station { FineMeters, Position, Site, Station }
+import ./times { Time }
 
 // Each cell has a reading of its own, so one that lands in another cell is noticed.
 pub fn measured(satellite: Int, signal: Int) -> Measurement {
@@ -23,4 +30,24 @@ pub fn in_order(measurements: [Measurement]) -> List<Measurement> {
   var sorted = measurements.sorted_by(each => (each.cell.satellite, each.cell.signal))
   sorted.dedup_by(each => each.cell)
   sorted
+}
+
+pub fn site_at(number: u16, x: Int) -> Site {
+  Site { station: Station(number), position: Position { x: FineMeters(x), y: 0, z: 0 } }
+}
+
+pub fn observed(site: Site, time: Time, items: [Measurement]) -> Observation {
+  var measurements = MeasurementSet.new()
+  for each in items { expect measurements.add(each) }
+  Observation { site, time, measurements }
+}
+
+pub fn messages_in(broadcast: [u8]) -> List<Message> {
+  var found = List<Message>()
+  frame.scan(broadcast, piece => {
+    :good(heard) = piece else panic("the broadcast is damaged")
+    found.push(heard)
+  })
+
+  found
 }

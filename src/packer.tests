@@ -1,0 +1,51 @@
+import ./samples { in_order, messages_in, observed, site_at, sky }
+
+fn settings_for(frame_bytes: Int, max_frames: Int) -> Settings {
+  Settings { radio: Radio { frame_bytes, max_frames }, priority: [], announce_every: 2s }
+}
+
+test "each base is announced first, and again once the interval has passed" {
+  (north, south) = (site_at(1, 10), site_at(2, 20))
+  observations = [(north, 0), (south, 1000), (north, 1999), (north, 2000), (south, 2000)].map(
+    ((site, time)) => observed(site, time, sky(1, 1))
+  )
+
+  sent = messages_in(pack(observations, settings_for(50, 1)).bytes).map(heard => match heard {
+    :announcement(announcement) => "position {announcement.site.station}"
+    :part(part) => "part {part.slot.batch.instant.base.station}"
+  })
+
+  expect sent.join(", ")
+    == "position 1, part 1, position 2, part 2, part 1, position 1, part 1, part 2"
+}
+
+test "the frames hold the measurements, whatever order they came in" (
+  items: List<Measurement>,
+  frame_bytes: plan.FrameBytes,
+) {
+  expected = in_order(items + sky(1, 1))
+  site = site_at(1, 10)
+  broadcast = pack([observed(site, 5, expected.reversed())], settings_for(frame_bytes, 255))
+  var found = List<Measurement>()
+  for index, heard in messages_in(broadcast.bytes)[1..] {
+    :part(part) = heard else panic("only the first frame is an announcement")
+    expect part.slot.index == index and part.slot.batch.frame_count == broadcast.frame_count - 1
+    expect part.slot.batch.instant == Instant { base: site.base(), time: 5 }
+    found += part.measurements
+  }
+
+  expect found == expected
+}
+
+test "dropped signals are counted by instant" {
+  observations = [1, 2, 3, 3].map(signals => observed(site_at(1, 10), 0, sky(2, signals)))
+  expect pack(observations, settings_for(50, 2)).drops
+    == Map.of_pairs([(Signal(2), 3), (Signal(3), 2)])
+}
+
+test "an instant that can't fit is named" {
+  expect pack([observed(site_at(1, 10), 5, sky(3, 1))], settings_for(50, 2)) fails TooLarge {
+    time: 5,
+    ..,
+  }
+}
