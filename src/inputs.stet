@@ -1,0 +1,84 @@
+// Reads the two CSV tables that a broadcast is packed from.
+import csv
+import ./measurement { Cell, Measurement, MeasurementSet, Phase, Range, Reading, Satellite, Signal }
+import ./packer { Observation }
+import ./station { Coordinate, Position, Site, Station }
+import ./times { Time }
+
+data StationRow { station: Station, x: Coordinate, y: Coordinate, z: Coordinate }
+StationRow is csv.Csv
+
+data MeasurementRow {
+  time: Text,
+  station: Station,
+  satellite: Satellite,
+  signal: Signal,
+  range: Range,
+  phase: Phase,
+  strength: u8,
+}
+
+MeasurementRow is csv.Csv
+
+pub type Problem =
+  | no_rows
+  | bad_time(line: Int)
+  | repeated_station(line: Int)
+  | unknown_station(line: Int)
+  | repeated_cell(line: Int)
+
+pub Problem is Shown {
+  fn text(self) -> LogLine {
+    match self {
+      :no_rows => "the table has no rows"
+      :bad_time(line) => "line {line}: the time must look like 2027-01-07T08:00:00Z, and be a whole millisecond from 1970 on"
+      :repeated_station(line) => "line {line}: this station already has a position"
+      :unknown_station(line) => "line {line}: this station isn't in the table of stations"
+      :repeated_cell(line) =>
+        "line {line}: this instant already has a value for this satellite and signal"
+    }
+  }
+}
+
+pub fn read_stations(text: Str) -> Map<Station, Position> {
+  var rows = csv.named_reader(text, ','), positions = Map<Station, Position>()
+  while rows.next() {
+    row = rows.decode<StationRow>()
+    if positions.has(row.station) { fail Problem.repeated_station(rows.line) }
+    positions[row.station] = Position { x: row.x, y: row.y, z: row.z }
+  }
+
+  if positions.is_empty() { fail Problem.no_rows }
+  positions
+}
+
+// The rows may be in any order. The result is sorted by time, and then by station.
+pub fn read_observations(text: Str, positions: Map<Station, Position>) -> List<Observation> {
+  var rows = csv.named_reader(text, ','), by_instant = Map<(Time, Station), Observation>()
+  while rows.next() {
+    row = rows.decode<MeasurementRow>()
+    time = times.parse(row.time) else fail Problem.bad_time(rows.line)
+    position = positions.get(row.station) else fail Problem.unknown_station(rows.line)
+    site = Site { station: row.station, position }
+    edit observation = by_instant.get_or_insert((time, row.station), Observation {
+      site,
+      time,
+      measurements: MeasurementSet.new(),
+    })
+
+    if not observation.measurements.add(row.measurement()) { fail Problem.repeated_cell(rows.line) }
+  }
+
+  if by_instant.is_empty() { fail Problem.no_rows }
+  var observations = List<Observation>()
+  for (_, observation) in take by_instant.into_list() { observations.push(observation) }
+  observations.sort_by(each => (each.time, each.site.station))
+  observations
+}
+
+fn MeasurementRow.measurement(self) -> Measurement {
+  Measurement {
+    cell: Cell { satellite: @satellite, signal: @signal },
+    reading: Reading { range: @range, phase: @phase, strength: @strength },
+  }
+}
