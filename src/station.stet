@@ -18,12 +18,18 @@ pub data Base { station: Station, fingerprint: u32 }
 pub data Site { station: Station, position: Position }
 
 pub fn Site.base(self) -> Base {
-  claim result.station == @station
+  claim @is_at(result)
 
   var bytes = List<u8>()
   put_position(edit bytes, @position)
   Base { station: @station, fingerprint: crc.crc32(0, bytes) }
 }
+
+pub spec fn Site.is_at(self, base: Base) -> Bool {
+  @station == base.station and fingerprint_of(@position) == base.fingerprint
+}
+
+pub spec fn fingerprint_of(position: Position) -> u32 { crc.crc32_of(0, position_bytes(position)) }
 
 // This is added to a coordinate's ten-thousandths, so that the number sent is never negative.
 const coordinate_offset = 1 << 39
