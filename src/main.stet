@@ -7,11 +7,16 @@ import ./measurement { Signal }
 import ./message { FrameCount }
 import ./packer
 import ./plan { FrameBytes, Radio }
+import ./playback { Playback }
+import ./reports
+import ./station { Station }
 import ./times
 
 // Packs a base station's measurements into radio frames, and decodes saved broadcasts.
 type Command =
-  | pack(measurements: cli.FileOrDash, Pack)  // pack a table of measurements into a broadcast
+  | pack(measurements: cli.FileOrDash, Pack)     // pack a table of measurements into a broadcast
+  | decode(broadcast: cli.FileOrDash, Decode)    // print the measurements of the complete instants
+  | instants(broadcast: cli.FileOrDash, Decode)  // list each instant, and whether it was released
 
 data Pack {
   stations: cli.File,              // the table of the stations' positions
@@ -22,10 +27,15 @@ data Pack {
   announce_every: Interval = 10s,  // how often a position is sent
 }
 
+data Decode {
+  station: Station?,  // follow only this base station
+}
+
 type Interval = Duration
   where it >= 1ms and it.micros() % 1000 == 0, "must be a whole number of milliseconds, above 0"
 
 Command is cli.Cli
+Decode is cli.Cli
 
 Pack is cli.Cli {
   stations as "-s --stations", out as "-o --out", priority as "-p --priority SIGNAL"
@@ -47,6 +57,8 @@ fn main() -> u8 {
 fn run(command: Command) -> u8 fails Failure {
   match command {
     :pack(measurements, options) => pack(measurements, options)
+    :decode(broadcast, options) => decode(read_bytes(broadcast.path()), options)
+    :instants(broadcast, options) => list_instants(read_bytes(broadcast.path()), options)
   }
 }
 
@@ -89,6 +101,29 @@ fn pack(measurements: cli.FileOrDash, options: Pack) -> u8 fails Failure {
   }
 
   0
+}
+
+fn decode(broadcast: [u8], options: Decode) -> u8 fails Failure {
+  print(reports.measurements_header)
+  summarize(
+    playback.play(broadcast, options.station, release => print(reports.measurement_rows(release)))
+  )
+}
+
+fn list_instants(broadcast: [u8], options: Decode) -> u8 fails Failure {
+  played = playback.play(broadcast, options.station, _ => {})
+  print(reports.instants_table(played.outcomes))
+  summarize(played)
+}
+
+// Returns the exit code.
+fn summarize(played: Playback) -> u8 {
+  io.print_error(reports.playback_summary(played))
+  if played.is_clean() { 0 } else { 1 }
+}
+
+fn print(text: Str) fails Failure {
+  io.write_stdout(text) catch e { fail :output_lost("{e}") }
 }
 
 fn refuse_overwrite(input: Path?, output: Path?) fails Failure {

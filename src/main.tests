@@ -71,3 +71,78 @@ test "pack exits with 3 if it can't save" with scenarios {
 test "whatever fails, the broadcast is saved whole or not at all" with scenarios {
   with_tool(() => check_all_or_nothing("pack in -s stations -o out"))
 }
+
+// Packs the example into "out": an announcement of 31 bytes, and then two frames for each instant.
+// Those of the first four instants have 94 and 72 bytes.
+fn packed_example(options: Str = "") -> List<u8> {
+  expect run_command("pack in -s stations -o out --frame-bytes 100 {options}").exit_code == 0
+  read_file_bytes("out") else panic("pack succeeded")
+}
+
+// The example's table, as decode should print it.
+fn decoded_example(without: Str = "no row") -> Text {
+  lines = (measurements_table.utf8() else panic("it's text")).lines()
+  rows = lines[1..].filter(row => not row.contains(without))
+  "{lines[0]},base_x,base_y,base_z\n"
+    + rows.map(row => "{row},3922604.5521,298873.0164,5003637.2310\n").join("")
+}
+
+test "decode gives back the table, which packs into the same bytes" with scenarios {
+  with_tool(() => {
+    broadcast = packed_example()
+    expect run_command("decode out")
+      == CommandResult { stdout: decoded_example(), stderr: "released 6 of 6 instants\n" }
+    write_file("in", decoded_example())
+    expect packed_example() == broadcast
+  })
+}
+
+test "one damaged frame withholds its whole instant, and no other" with scenarios {
+  with_tool(() => {
+    var broadcast = packed_example()
+    broadcast[300] ^= 1
+    expect run_command("decode -", input: broadcast) == CommandResult {
+      exit_code: 1,
+      stdout: decoded_example(without: "08:00:01"),
+      stderr: "skipped 72 damaged bytes at offset 291\nreleased 5 of 6 instants, 1 incomplete\n",
+    }
+
+    expect run_command("instants -", input: broadcast[..363]).stdout.lines() == [
+      "time,station,frames_heard,frames_sent,status,released_at",
+      "2027-01-07T08:00:00.000Z,17,2,2,released,2027-01-07T08:00:00.000Z",
+      "2027-01-07T08:00:01.000Z,17,1,2,incomplete,",
+    ]
+  })
+}
+
+test "a moved base's measurements aren't paired with its old position" with scenarios {
+  with_tool(() => {
+    before = packed_example()
+    write_file("stations", "station,x,y,z\n17,3922900,298873,5003400\n")
+    broadcast = concat([before[..31], packed_example()[31..]])
+    expect run_command("decode -", input: broadcast) == CommandResult {
+      exit_code: 1,
+      stdout: reports.measurements_header,
+      stderr: "released 0 of 6 instants, 6 with no base position\n",
+    }
+
+    expect run_command("instants -", input: broadcast).stdout.lines()[1]
+      == "2027-01-07T08:00:00.000Z,17,2,2,no_position,"
+  })
+}
+
+test "two stations keep their own positions, and the extreme values survive" with scenarios {
+  low = "1970-01-01T00:00:00.000Z,0,1,1,0.000,-549755813.888,0,-54975581.3888,0.0000,-0.0001\n"
+  high = "9999-12-31T23:59:59.999Z,65535,64,32,1099511627.775,549755813.887,255,1.0000,2.0000,54975581.3887\n"
+  header = reports.measurements_header
+  with_tool(() => {
+    write_file("stations", "station,x,y,z\n65535,1,2,54975581.3887\n0,-54975581.3888,0,-0.0001\n")
+    write_file("in", header + high + low)
+    _ = packed_example()
+    expect run_command("decode out").stdout == header + low + high
+    expect run_command("decode out --station 65535")
+      == CommandResult { stdout: header + high, stderr: "released 1 of 1 instant\n" }
+    expect run_command("decode out --station 5")
+      == CommandResult { exit_code: 1, stdout: header, stderr: "released 0 of 0 instants\n" }
+  })
+}

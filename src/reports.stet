@@ -1,0 +1,58 @@
+// The CSV tables and summaries that decoding prints. No cell can need quotes.
+import ./measurement { Measurement }
+import ./playback { Playback }
+import ./receiver { Outcome, Release }
+import ./times
+
+// `pack` can read this table, since it ignores the base's columns.
+pub const measurements_header =
+  "time,station,satellite,signal,range,phase,strength,base_x,base_y,base_z\n"
+
+pub fn measurement_rows(release: Release) -> Text {
+  position = release.site.position
+  instant = "{times.format(release.complete.batch.instant.time)},{release.site.station}"
+  base = "{position.x},{position.y},{position.z}"
+  var rows = ""
+  for part in release.complete.parts {
+    for Measurement { cell, reading } in part {
+      rows.add("{instant},{cell.satellite},{cell.signal},")
+      rows.add("{reading.range},{reading.phase},{reading.strength},{base}\n")
+    }
+  }
+
+  rows
+}
+
+pub fn instants_table(outcomes: [Outcome]) -> Text {
+  var rows = "time,station,frames_heard,frames_sent,status,released_at\n"
+  for each in outcomes {
+    rows.add(
+      "{times.format(each.time())},{each.station()},{each.frames_heard},{each.batch.frame_count},"
+    )
+    rows.add(match each.status {
+      :released(at) => "released,{times.format(at)}\n"
+      :incomplete => "incomplete,\n"
+      :no_position => "no_position,\n"
+    })
+  }
+
+  rows
+}
+
+pub fn playback_summary(played: Playback) -> Text {
+  var lines = ""
+  for run in played.damage {
+    lines.add(
+      "skipped {run.size.with_noun("damaged byte", "damaged bytes")} at offset {run.offset}\n"
+    )
+  }
+
+  outcomes = played.outcomes
+  released = outcomes.count(each => each.status is :released(_))
+  incomplete = outcomes.count(each => each.status is :incomplete)
+  unplaced = outcomes.count(each => each.status is :no_position)
+  lines.add("released {released} of {outcomes.size.with_noun("instant", "instants")}")
+  if incomplete > 0 { lines.add(", {incomplete} incomplete") }
+  if unplaced > 0 { lines.add(", {unplaced} with no base position") }
+  lines
+}
