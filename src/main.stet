@@ -2,6 +2,8 @@
 import cli
 import io
 import system
+import time
+import ./gaps { Span }
 import ./inputs
 import ./measurement { Signal }
 import ./message { FrameCount }
@@ -17,6 +19,7 @@ type Command =
   | pack(measurements: cli.FileOrDash, Pack)     // pack a table of measurements into a broadcast
   | decode(broadcast: cli.FileOrDash, Decode)    // print the measurements of the complete instants
   | instants(broadcast: cli.FileOrDash, Decode)  // list each instant, and whether it was released
+  | gaps(broadcast: cli.FileOrDash, Gaps)        // show when there was no complete, fresh set
 
 data Pack {
   stations: cli.File,              // the table of the stations' positions
@@ -31,11 +34,19 @@ data Decode {
   station: Station?,  // follow only this base station
 }
 
+data Gaps {
+  station: Station?,       // follow only this base station
+  max_age: Interval = 2s,  // the age at which a set goes stale
+  from: time.Timestamp?,   // when the work began, if not with the recording
+  to: time.Timestamp?,     // when the work ended, if not with the recording
+}
+
 type Interval = Duration
   where it >= 1ms and it.micros() % 1000 == 0, "must be a whole number of milliseconds, above 0"
 
 Command is cli.Cli
 Decode is cli.Cli
+Gaps is cli.Cli { from as "--from TIMESTAMP", to as "--to TIMESTAMP" }
 
 Pack is cli.Cli {
   stations as "-s --stations", out as "-o --out", priority as "-p --priority SIGNAL"
@@ -59,6 +70,7 @@ fn run(command: Command) -> u8 fails Failure {
     :pack(measurements, options) => pack(measurements, options)
     :decode(broadcast, options) => decode(read_bytes(broadcast.path()), options)
     :instants(broadcast, options) => list_instants(read_bytes(broadcast.path()), options)
+    :gaps(broadcast, options) => show_gaps(read_bytes(broadcast.path()), options)
   }
 }
 
@@ -114,6 +126,35 @@ fn list_instants(broadcast: [u8], options: Decode) -> u8 fails Failure {
   played = playback.play(broadcast, options.station, _ => {})
   print(reports.instants_table(played.outcomes))
   summarize(played)
+}
+
+fn show_gaps(broadcast: [u8], options: Gaps) -> u8 fails Failure {
+  max_age_ms = options.max_age.ms()
+  played = playback.play(broadcast, options.station, _ => {})
+  recorded = played.period(max_age_ms)
+  period = Span {
+    from: period_edge("--from", options.from, recorded?.from),
+    to: period_edge("--to", options.to, recorded?.to),
+  }
+
+  if period.from >= period.to {
+    fail :refused("there's no time from {times.format(period.from)} to {times.format(period.to)}")
+  }
+
+  found = gaps.find(played.outcomes, period, max_age_ms)
+  print(reports.gaps_table(found, played.outcomes, max_age_ms))
+  io.print_error(reports.playback_summary(played))
+  io.print_error(reports.gaps_summary(found, period))
+  if found.is_empty() { 0 } else { 1 }
+}
+
+fn period_edge(option: Str, given: time.Timestamp?, recorded: Int?) -> Int fails Failure {
+  if given is some(timestamp) {
+    times.from_timestamp(timestamp)
+      else fail :refused("{option} must be a whole millisecond from 1970 on")
+  } else {
+    recorded else fail :refused("the broadcast has no good frames, so {option} is needed")
+  }
 }
 
 // Returns the exit code.

@@ -146,3 +146,58 @@ test "two stations keep their own positions, and the extreme values survive" wit
       == CommandResult { exit_code: 1, stdout: header, stderr: "released 0 of 0 instants\n" }
   })
 }
+
+// Returns the rows of the table of gaps, with their times cut down to the seconds.
+fn gap_rows(broadcast: [u8], options: Str = "") -> List<Text> {
+  run = run_command("gaps - {options}", input: broadcast)
+  rows = run.stdout.lines()[1..].map(row => row.replace("2027-01-07T08:00:", "").replace("Z", ""))
+  expect run.exit_code == if rows.is_empty() { 0 } else { 1 }
+  rows
+}
+
+test "gaps shows when a lost frame left the paver with a stale set" with scenarios {
+  with_tool(() => {
+    var broadcast = packed_example()
+    expect gap_rows(broadcast, "--max-age 1s").is_empty()
+    broadcast.remove_range(291, 363)
+    expect gap_rows(broadcast).is_empty()
+    expect run_command("gaps - --max-age 1500ms", input: broadcast) == CommandResult {
+      exit_code: 1,
+      stdout: "from,to,seconds,incomplete,no_position,late\n"
+        + "2027-01-07T08:00:01.500Z,2027-01-07T08:00:02.000Z,0.500,1,0,0\n",
+      stderr: "released 5 of 6 instants, 1 incomplete\n"
+        + "1 gap: no complete, fresh set for 0.500 of 6.500 seconds\n",
+    }
+  })
+}
+
+test "a paver that misses the position has nothing until the next announcement" with scenarios {
+  with_tool(() => {
+    expect gap_rows(packed_example("--announce-every 3s")[31..]) == ["00.000,03.000,3.000,0,0,3"]
+    expect gap_rows(packed_example()[31..]) == ["00.000,07.000,7.000,0,6,0"]
+  })
+}
+
+test "gaps at the edges of a recording are shown" with scenarios {
+  shift = "--from 2027-01-07T08:00:01Z --to 2027-01-07T08:00:30Z"
+  with_tool(() => {
+    broadcast = packed_example()
+    expect gap_rows(broadcast, shift) == ["07.000,30.000,23.000,0,0,0"]
+    expect gap_rows([], shift) == ["01.000,30.000,29.000,0,0,0"]
+    expect gap_rows(broadcast[..125]) == ["00.000,02.000,2.000,1,0,0"]
+    expect gap_rows(broadcast, "--station 5") == ["00.000,05.001,5.001,0,0,0"]
+    expect gap_rows(broadcast, "--max-age 1000000h").is_empty()
+  })
+}
+
+test "gaps refuses a period that it can't judge" with scenarios {
+  with_tool(() => {
+    _ = packed_example()
+    expect run_command("gaps in")
+      == refusal("the broadcast has no good frames, so --from is needed")
+    expect run_command("gaps out --to 1960-01-01T00:00:00Z")
+      == refusal("--to must be a whole millisecond from 1970 on")
+    expect run_command("gaps out --from 2027-01-07T09:00:00Z")
+      == refusal("there's no time from 2027-01-07T09:00:00.000Z to 2027-01-07T08:00:07.000Z")
+  })
+}

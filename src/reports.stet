@@ -1,4 +1,5 @@
 // The CSV tables and summaries that decoding prints. No cell can need quotes.
+import ./gaps { MaxAge, Span }
 import ./measurement { Measurement }
 import ./playback { Playback }
 import ./receiver { Outcome, Release }
@@ -38,6 +39,26 @@ pub fn instants_table(outcomes: [Outcome]) -> Text {
 
   rows
 }
+
+pub fn gaps_table(found: [Span], outcomes: [Outcome], max_age_ms: MaxAge) -> Text {
+  var rows = "from,to,seconds,incomplete,no_position,late\n"
+  for gap in found {
+    causes = gaps.causes(gap, outcomes, max_age_ms)
+    rows.add("{times.format(gap.from)},{times.format(gap.to)},{seconds(gap)},")
+    rows.add("{causes.incomplete},{causes.no_position},{causes.late}\n")
+  }
+
+  rows
+}
+
+pub fn gaps_summary(found: [Span], period: Span) -> Text {
+  count = found.size.with_noun("gap", "gaps")
+  "{count}: no complete, fresh set for {found.sum(seconds)} of {seconds(period)} seconds"
+}
+
+type Seconds = Decimal(3)
+
+fn seconds(span: Span) -> Seconds { Seconds.units(span.to - span.from) }
 
 pub fn playback_summary(played: Playback) -> Text {
   var lines = ""

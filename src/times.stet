@@ -5,12 +5,15 @@ import time
 pub const latest = 253_402_300_799_999
 pub type Time = Int where 0 <= it <= latest
 
-// Reads an RFC 3339 timestamp. One that's finer than a millisecond is refused, since rounding could
-// merge two instants.
-pub fn parse(text: Str) -> Time? {
-  (seconds, nanos) = time.Timestamp.parse(text).to_parts() catch _ { return none }
+// A timestamp that's finer than a millisecond is refused, since rounding could merge two instants.
+pub fn from_timestamp(timestamp: time.Timestamp) -> Time? {
+  (seconds, nanos) = timestamp.to_parts()
   if nanos % 1_000_000 != 0 { return none }
   Time.of(seconds * 1000 + nanos / 1_000_000)
+}
+
+pub fn parse(text: Str) -> Time? {
+  from_timestamp(time.Timestamp.parse(text) catch _ { return none })
 }
 
 pub fn format(at: Time) -> Text { time.format(Moment.from_ms(at)) }
