@@ -104,14 +104,7 @@ fn pack(measurements: cli.FileOrDash, options: Pack) -> u8 fails Failure {
     fail :output_lost("{e}")
   }
 
-  instants = observations.size.with_noun("instant", "instants")
-  io.print_error(
-    "packed {instants} into {broadcast.frame_count} frames, {broadcast.bytes.size} bytes"
-  )
-  for signal in broadcast.drops.keys().sorted() {
-    io.print_error("dropped signal {signal} from {broadcast.drops[signal]} of {instants}")
-  }
-
+  io.print_error(reports.pack_summary(observations.size, broadcast))
   0
 }
 
@@ -164,7 +157,7 @@ fn summarize(played: Playback) -> u8 {
 }
 
 fn print(text: Str) fails Failure {
-  io.write_stdout(text) catch e { fail :output_lost("{e}") }
+  io.with_stdout(add => add(text)) catch e { fail :output_lost("{e}") }
 }
 
 fn refuse_overwrite(input: Path?, output: Path?) fails Failure {

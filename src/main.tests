@@ -1,6 +1,7 @@
 // These tests run the real main on a simulated machine.
 import server/scenarios {
-  CommandResult, check_all_or_nothing, read_file, read_file_bytes, run_command, write_file,
+  CommandResult, check_all_or_nothing, read_file, read_file_bytes, run_command, start_command,
+  write_file,
 }
 
 const stations_table: [u8] = embed "../examples/stations.csv"
@@ -199,5 +200,26 @@ test "gaps refuses a period that it can't judge" with scenarios {
       == refusal("--to must be a whole millisecond from 1970 on")
     expect run_command("gaps out --from 2027-01-07T09:00:00Z")
       == refusal("there's no time from 2027-01-07T09:00:00.000Z to 2027-01-07T08:00:07.000Z")
+  })
+}
+
+test "a satellite or a signal that's out of range is refused with its range" with scenarios {
+  header = "time,station,satellite,signal,range,phase,strength\n"
+  with_tool(() => {
+    expect run_command(
+      "pack - -s stations -o out",
+      input: "{header}2027-01-07T08:00:00Z,17,65,1,0,0,0",
+    ) == refusal("-: satellite: must be 1 to 64, on line 2")
+    expect run_command("pack in -s stations -o out -p 33")
+      == refusal("--priority: must be 1 to 32 (see --help)")
+  })
+}
+
+test "a reader that goes away ends the tool quietly, with 141" with scenarios {
+  with_tool(() => {
+    _ = packed_example()
+    process = start_command("decode out")
+    process.close_output()
+    expect process.wait_for_exit(1m) == 141
   })
 }

@@ -3,8 +3,8 @@
 pub const satellite_count = 64
 pub const signal_count = 32
 
-pub type Satellite = distinct Int where 1 <= Int(it) <= satellite_count
-pub type Signal = distinct Int where 1 <= Int(it) <= signal_count
+pub type Satellite = distinct Int where 1 <= Int(it) <= satellite_count, "must be 1 to 64"
+pub type Signal = distinct Int where 1 <= Int(it) <= signal_count, "must be 1 to 32"
 
 pub type Meters = Decimal(3)
 pub type Cycles = Decimal(3)

@@ -1,6 +1,7 @@
-// The CSV tables and summaries that decoding prints. No cell can need quotes.
+// The CSV tables and summaries that the commands print. No cell can need quotes.
 import ./gaps { MaxAge, Span }
 import ./measurement { Measurement }
+import ./packer { Broadcast }
 import ./playback { Playback }
 import ./receiver { Outcome, Release }
 import ./times
@@ -60,6 +61,19 @@ type Seconds = Decimal(3)
 
 fn seconds(span: Span) -> Seconds { Seconds.units(span.to - span.from) }
 
+pub fn pack_summary(instant_count: Int, broadcast: Broadcast) -> Text {
+  instants = instant_count.with_noun("instant", "instants")
+  frames = broadcast.frame_count.with_commas()
+  var lines = "packed {instants} into {frames} frames, {broadcast.bytes.size.with_commas()} bytes"
+  for signal in broadcast.drops.keys().sorted() {
+    lines.add(
+      "\ndropped signal {signal} from {broadcast.drops[signal].with_commas()} of {instants}"
+    )
+  }
+
+  lines
+}
+
 pub fn playback_summary(played: Playback) -> Text {
   var lines = ""
   for run in played.damage {
@@ -72,8 +86,11 @@ pub fn playback_summary(played: Playback) -> Text {
   released = outcomes.count(each => each.status is :released(_))
   incomplete = outcomes.count(each => each.status is :incomplete)
   unplaced = outcomes.count(each => each.status is :no_position)
-  lines.add("released {released} of {outcomes.size.with_noun("instant", "instants")}")
-  if incomplete > 0 { lines.add(", {incomplete} incomplete") }
-  if unplaced > 0 { lines.add(", {unplaced} with no base position") }
+  lines.add("released {released.with_commas()} of {outcomes.size.with_noun("instant", "instants")}")
+  if incomplete > 0 { lines.add(", {incomplete.with_commas()} incomplete") }
+  if unplaced > 0 {
+    lines.add(", {unplaced.with_commas()} with no base position")
+  }
+
   lines
 }
