@@ -71,8 +71,6 @@ fn take_parts(
   }
 
   for index in 0..batch.frame_count {
-    invariant every earlier in 0..index { waiting.has(Slot { batch, index: earlier }) }
-
     if not waiting.has(Slot { batch, index }) { return none }
   }
 

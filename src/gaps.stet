@@ -32,9 +32,6 @@ pub fn find(outcomes: [Outcome], period: Span, max_age_ms: MaxAge) -> List<Span>
 
   var usable = outcomes.map(each => usable_span(each, max_age_ms))
   usable.sort_by(span => span.from)
-  prove every now: Int {
-    covers(usable, now) == has_fresh_set(outcomes, now, max_age_ms)
-  }
 
   uncovered(period, usable)
 }

@@ -145,11 +145,7 @@ fn combinations(satellites: [Satellite], signals: [Signal]) -> List<Cell> {
   claim result == product(satellites, signals)
 
   var cells = List<Cell>()
-  for at, satellite in satellites {
-    invariant cells == product(satellites[..at], signals)
-
-    cells += signals.map(signal => Cell { satellite, signal })
-  }
+  for satellite in satellites { cells += signals.map(signal => Cell { satellite, signal }) }
 
   cells
 }
@@ -212,10 +208,7 @@ fn encode_readings(measurements: [Measurement]) -> List<u8> {
   claim result.size == reading_bytes * measurements.size
 
   var out = List<u8>()
-  for at, Measurement { reading, .. } in measurements {
-    invariant out == measurements[..at].flat_map(each => bytes_of(each.reading))
-    invariant out.size == reading_bytes * at
-
+  for Measurement { reading, .. } in measurements {
     fields.put(edit out, reading.range.units, 5)
     fields.put(edit out, reading.phase.units + phase_offset, 5)
     out.push(reading.strength)

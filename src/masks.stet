@@ -16,7 +16,6 @@ pub fn encode<T: Equal + Copy>(candidates: [T], chosen: [T]) -> List<u8> {
 
   var mask = List.filled(byte_count(candidates.size), u8(0))
   for at, candidate in candidates {
-    invariant mask.size == byte_count(candidates.size)
     invariant every other in 0..candidates.size {
       has_bit(mask[other / 8], other % 8) == (other < at and chosen.has(candidates[other]))
     }

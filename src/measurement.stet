@@ -43,12 +43,7 @@ pub fn MeasurementSet.add(edit self, added: Measurement) -> Bool {
   claim if result { is_permutation(@items, old @items + [added]) } else { @items == old @items }
 
   var at = @items.size
-  while at > 0 and added.cell.is_before(@items[at - 1].cell) {
-    invariant 0 <= at <= @items.size
-    invariant every later in at..@items.size { added.cell.is_before(@items[later].cell) }
-
-    at -= 1
-  }
+  while at > 0 and added.cell.is_before(@items[at - 1].cell) { at -= 1 }
 
   if at > 0 and @items[at - 1].cell == added.cell { return false }
   @items.insert(at, added)

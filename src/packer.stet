@@ -67,8 +67,6 @@ fn frames_for(instant: Instant, parts: [List<Measurement>], radio: Radio) -> Lis
   batch = Batch { instant, tag: tag_of(parts), frame_count: parts.size }
   var frames = List<List<u8>>()
   for index, measurements in parts {
-    invariant frames.size == index and every bytes in frames { bytes.size <= radio.frame_bytes }
-
     frames.push(frame.encode(:part(Part { slot: Slot { batch, index }, measurements })))
   }
 

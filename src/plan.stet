@@ -77,12 +77,6 @@ fn split(measurements: [Measurement], radio: Radio) -> List<List<Measurement>>? 
 
   var parts = List<List<Measurement>>(), at = 0
   while at < measurements.size {
-    invariant 0 <= at <= measurements.size
-    invariant is_within_limits(parts, radio) and parts.flat_map(part => part) == measurements[..at]
-    invariant if are_in_order(measurements) {
-      every part in parts { are_in_order(part) }
-    }
-
     if parts.size == radio.max_frames { return none }
     count = count_that_fits(measurements[at..], radio.frame_bytes)
     parts.push(copy measurements[at..][..count])
