@@ -15,3 +15,15 @@
 5. A signal is dropped only when the instant doesn't fit, and never while a lower-priority one is sent.
 6. Any time at which the paver lacked a complete, fresh set is shown as a gap, and no other time is.
 7. A damaged frame is reported and never used, and doesn't cost the good frames around it.
+
+## Other rules
+- A signal is dropped from all of an instant's satellites at once, and each instant is judged afresh.
+- Signals that `-p` doesn't name rank below those that it does, with the lowest number best.
+- Frames are filled in order of satellite and then signal, and "doesn't fit" means in that order.
+- A station's position is announced before its first instant, and before the first that's `--announce-every` later. An announcement is a 31-byte frame of its own, which `--max-frames` doesn't count.
+- A station has one position in a run of `pack`. For a base that moved, pack each setup and join the files.
+- `pack` refuses a table with no rows, a repeated station or cell, and an output that's one of its named inputs. A refusal leaves the output as it was.
+- Frames may arrive in any order, and repeats are ignored. If an instant was packed in two ways, the first to be whole is used.
+- `decode` prints instants in the order of their release, even those that were stale by then. `instants` lists them by time, and can't list one of which no frame arrived.
+- A set is usable from its release until its age reaches `--max-age`. Age counts from when it was measured.
+- By default `gaps` covers the time from the earliest frame until the last instant would have gone stale, or through the latest frame if that's later. With no good frames, it needs `--from` and `--to`.
