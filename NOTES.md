@@ -22,6 +22,7 @@
 - Frames are filled in order of satellite and then signal, and "doesn't fit" means in that order.
 - A station's position is announced before its first instant, and before the first that's `--announce-every` later. An announcement is a 31-byte frame of its own, which `--max-frames` doesn't count.
 - A station has one position in a run of `pack`. For a base that moved, pack each setup and join the files.
+- A frame can't carry a leap second, such as 23:59:60, so `pack` refuses one. `--from` and `--to` take it as the second after.
 - `pack` refuses a table with no rows, a repeated station or cell, and an output that's one of its named inputs. A refusal leaves the output as it was.
 - Frames may arrive in any order, and repeats are ignored. If an instant was packed in two ways, the first to be whole is used.
 - `decode` prints instants in the order of their release, even those that were stale by then. `instants` lists them by time, and can't list one of which no frame arrived.

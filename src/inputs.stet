@@ -31,7 +31,7 @@ pub Problem is Shown {
   fn text(self) -> LogLine {
     match self {
       :no_rows => "the table has no rows"
-      :bad_time(line) => "line {line}: the time must look like 2027-01-07T08:00:00Z, and be a whole millisecond from 1970 on"
+      :bad_time(line) => "line {line}: the time must look like 2027-01-07T08:00:00Z, and be a whole millisecond from 1970 on, outside a leap second"
       :repeated_station(line) => "line {line}: this station already has a position"
       :unknown_station(line) => "line {line}: this station isn't in the table of stations"
       :repeated_cell(line) =>

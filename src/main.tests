@@ -223,3 +223,21 @@ test "a reader that goes away ends the tool quietly, with 141" with scenarios {
     expect process.wait_for_exit(1m) == 141
   })
 }
+
+test "a table that's ambiguous or empty is refused with its line" with scenarios {
+  header = "time,station,satellite,signal,range,phase,strength\n"
+  row = "2017-01-01T00:00:00Z,17,1,1,0,0,0\n"
+  command = "pack - -s stations -o out"
+  with_tool(() => {
+    expect run_command(command, input: "{header}2016-12-31T23:59:60Z,17,2,1,0,0,0\n{row}")
+      == refusal(
+        "-: line 2: the time must look like 2027-01-07T08:00:00Z, and be a whole millisecond from 1970 on, outside a leap second"
+      )
+    expect run_command(command, input: "{header}{row}{row}")
+      == refusal("-: line 3: this instant already has a value for this satellite and signal")
+    expect run_command(command, input: header) == refusal("-: the table has no rows")
+    write_file("stations", "station,x,y,z\n17,0,0,0\n17,0,0,1\n")
+    expect run_command(command, input: "{header}{row}")
+      == refusal("stations: line 3: this station already has a position")
+  })
+}
