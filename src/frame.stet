@@ -25,31 +25,39 @@ pub fn encode(sent: Message) -> List<u8> {
 pub data Damage { offset: Size, size: Size }
 pub type Piece = good(Message) | damaged(Damage)
 
-// Visits a broadcast's messages and the damage between them, in order.
-pub fn scan<E>(broadcast: [u8], visit: fn(Piece) fails E) fails E {
-  var at = 0, accounted_for = 0
-  while at < broadcast.size {
+// Gives a broadcast's messages and the damage between them, in order.
+pub type Scanner { broadcast: [u8], at: Size }
+
+pub fn scan(broadcast: [u8]) -> Scanner { Scanner { broadcast, at: 0 } }
+
+pub Scanner is Iterator {
+  fn next(edit self) -> Piece? {
+    if @at >= @broadcast.size { return none }
+    if frame_from(@broadcast, @at) is some(found) {
+      @at += found.size
+      return :good(found.message)
+    }
+
     // A damaged frame's size can't be trusted, so the next frame may start at any byte.
-    found = decode(broadcast[at..]) else {
-      at += 1
-      continue
+    offset = @at
+    while @at < @broadcast.size and decode(@broadcast[@at..]) is none { @at += 1 }
+
+    :damaged(Damage { offset, size: @at - offset })
+  }
+}
+
+// Returns the good frame that goes on from `at`, with the size of what's left of it there.
+fn frame_from(broadcast: [u8], at: Size) -> Found? {
+  // A frame that lost its last byte still passes if that equals the next frame's first byte, so
+  // the next may start inside its checksum. That's tried last, as a checksum can also just happen
+  // to look like the start of a frame.
+  for overlap in 0..min(checksum_bytes, at) + 1 {
+    if decode(broadcast[at - overlap..]) is some(found) {
+      return Found { message: found.message, size: found.size - overlap }
     }
-
-    if at > accounted_for {
-      visit(:damaged(Damage { offset: accounted_for, size: at - accounted_for }))
-    }
-
-    visit(:good(found.message))
-    accounted_for = at + found.size
-
-    // A frame that lost its last byte still passes if that equals the next frame's first byte. So
-    // the search goes on from inside the checksum, or that next frame would be missed.
-    at = accounted_for - checksum_bytes
   }
 
-  if accounted_for < broadcast.size {
-    visit(:damaged(Damage { offset: accounted_for, size: broadcast.size - accounted_for }))
-  }
+  none
 }
 
 // A frame reads back as the message that was sent, whatever follows it.

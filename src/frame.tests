@@ -1,20 +1,16 @@
 import codec
 import ./message { Announcement }
-import ./station { Position, Site }
+import ./station { Coordinate, Position, Site }
 import ./times { Time }
 
-fn announced_at(time: Time) -> Message {
+fn announced_at(time: Time, z: Coordinate = 0) -> Message {
   :announcement(Announcement {
-    site: Site { station: 7, position: Position { x: 0, y: 0, z: 0 } },
+    site: Site { station: 7, position: Position { x: 0, y: 0, z } },
     time,
   })
 }
 
-fn pieces(broadcast: [u8]) -> List<Piece> {
-  var found = List<Piece>()
-  scan(broadcast, piece => found.push(piece))
-  found
-}
+fn pieces(broadcast: [u8]) -> List<Piece> { scan(broadcast).list() }
 
 fn expect_skipped(junk: List<u8>) {
   (first, last) = (announced_at(1), announced_at(3))
@@ -50,6 +46,13 @@ test "a frame isn't lost when its first byte completes the one before" {
   while encode(announced_at(time)).last() != sync { time += 1 }
   (first, second) = (announced_at(time), announced_at(time + 1))
   expect pieces(concat([encode(first)[..30], encode(second)])) == [:good(first), :good(second)]
+}
+
+test "a checksum that looks like the start of a frame doesn't cost the next one" {
+  (first, second) = (announced_at(1, 93_741.3272), announced_at(2, 317_157.3253))
+  broadcast = encode(first) + encode(second)
+  expect decode(broadcast[27..]) is not none
+  expect pieces(broadcast) == [:good(first), :good(second)]
 }
 
 test "an empty broadcast has nothing in it" { expect pieces([]).is_empty() }

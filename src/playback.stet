@@ -16,15 +16,17 @@ pub fn play<E>(broadcast: [u8], followed: Station?, on_release: fn(Release) fail
     fails E {
   var paver = Receiver.new(), damage = List<Damage>()
   var extent: Extent? = none
-  frame.scan(broadcast, piece => match piece {
-    :damaged(run) => damage.push(run)
-    :good(heard) => {
-      extent = widened(extent, heard.time())
-      for release in paver.hear(heard) {
-        if is_followed(release.site.station, followed) { on_release(release) }
+  for piece in frame.scan(broadcast) {
+    match piece {
+      :damaged(run) => damage.push(run)
+      :good(heard) => {
+        extent = widened(extent, heard.time())
+        for release in paver.hear(heard) {
+          if is_followed(release.site.station, followed) { on_release(release) }
+        }
       }
     }
-  })
+  }
 
   Playback {
     outcomes: paver.outcomes().filter(each => is_followed(each.station(), followed)),

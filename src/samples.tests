@@ -44,13 +44,10 @@ pub fn observed(site: Site, time: Time, items: [Measurement]) -> Observation {
 }
 
 pub fn messages_in(broadcast: [u8]) -> List<Message> {
-  var found = List<Message>()
-  frame.scan(broadcast, piece => {
+  frame.scan(broadcast).map(piece => {
     :good(heard) = piece else panic("the broadcast is damaged")
-    found.push(heard)
+    heard
   })
-
-  found
 }
 
 // Returns the parts that an observation is sent in. A frame of 50 bytes holds one measurement.
