@@ -4,6 +4,8 @@
 //   2 bytes   the size of the message
 //   n bytes   the message
 //   4 bytes   the CRC-32 of all the above
+part proofs/frame
+
 import crc
 import ./message { Message }
 
@@ -16,9 +18,28 @@ pub const overhead_bytes = head_bytes + checksum_bytes
 pub fn encode(sent: Message) -> List<u8> {
   // Readings that were out of order would be decoded into each other's cells.
   proved require message.is_in_order(sent)
+  claim holds(result, sent)
   claim result.size == overhead_bytes + message.encode(sent).size
 
   wrap(message.encode(sent))
+}
+
+// Whether the bytes are just one frame, with this message.
+pub spec fn holds(bytes: [u8], sent: Message) -> Bool {
+  opaque
+  if not (overhead_bytes <= bytes.size <= max_bytes) { return false }
+  payload = bytes[head_bytes..bytes.size - checksum_bytes]
+  bytes == wrapped(payload) and message.is_in_order(sent) and message.holds(payload, sent)
+}
+
+// Whether the bytes are the frames of these messages, end to end.
+pub spec fn holds_all(bytes: [u8], sent: [Message]) -> Bool {
+  decreases sent.size
+
+  if sent.is_empty() { return bytes.is_empty() }
+  if bytes.size < head_bytes { return false }
+  end = overhead_bytes + big_endian(bytes[1..head_bytes])
+  end <= bytes.size and holds(bytes[..end], sent[0]) and holds_all(bytes[end..], sent[1..])
 }
 
 // A run of bytes that belong to no good frame.
@@ -28,36 +49,94 @@ pub type Piece = good(Message) | damaged(Damage)
 // Gives a broadcast's messages and the damage between them, in order.
 pub type Scanner { broadcast: [u8], at: Size }
 
-pub fn scan(broadcast: [u8]) -> Scanner { Scanner { broadcast, at: 0 } }
+pub fn scan(broadcast: [u8]) -> Scanner {
+  claim result.remaining() == pieces_in(broadcast)
+
+  Scanner { broadcast, at: 0 }
+}
+
+pub spec fn Scanner.remaining(self) -> List<Piece> { pieces_from(@broadcast, @at) }
 
 pub Scanner is Iterator {
   fn next(edit self) -> Piece? {
-    if @at >= @broadcast.size { return none }
-    if frame_from(@broadcast, @at) is some(found) {
-      @at += found.size
-      return :good(found.message)
+    claim if result is some(piece) {
+      (old self).remaining() == [piece] + @remaining()
+    } else {
+      (old self).remaining().is_empty()
     }
 
-    // A damaged frame's size can't be trusted, so the next frame may start at any byte.
-    offset = @at
-    while @at < @broadcast.size and decode(@broadcast[@at..]) is none { @at += 1 }
-
-    :damaged(Damage { offset, size: @at - offset })
+    step = try step_from(@broadcast, @at)
+    @at = step.end
+    step.piece
   }
 }
 
-// Returns the good frame that goes on from `at`, with the size of what's left of it there.
-fn frame_from(broadcast: [u8], at: Size) -> Found? {
-  // A frame that lost its last byte still passes if that equals the next frame's first byte, so
-  // the next may start inside its checksum. That's tried last, as a checksum can also just happen
-  // to look like the start of a frame.
-  for overlap in 0..min(checksum_bytes, at) + 1 {
-    if decode(broadcast[at - overlap..]) is some(found) {
-      return Found { message: found.message, size: found.size - overlap }
+pub spec fn pieces_in(broadcast: [u8]) -> List<Piece> { pieces_from(broadcast, 0) }
+
+pub spec fn messages_among(pieces: [Piece]) -> List<Message> {
+  pieces.flat_map(piece => if piece is :good(heard) { [heard] } else { [] })
+}
+
+pub spec fn damage_among(pieces: [Piece]) -> List<Damage> {
+  pieces.flat_map(piece => if piece is :damaged(run) { [run] } else { [] })
+}
+
+spec fn pieces_from(broadcast: [u8], at: Size) -> List<Piece> {
+  decreases max(broadcast.size - at, 0)
+
+  step = step_from(broadcast, at) else return []
+  [step.piece] + pieces_from(broadcast, step.end)
+}
+
+data Step { piece: Piece, end: Size }
+
+// Returns the piece that follows the first `at` bytes, and where it ends.
+fn step_from(broadcast: [u8], at: Size) -> Step? {
+  claim never panics
+  claim terminates
+  claim (result is none) == (at >= broadcast.size)
+  claim if result is some(step) { at < step.end <= broadcast.size }
+  claim if result is some(step) {
+    match step.piece {
+      :good(heard) => any start in 0..at + 1 {
+        frame_at(broadcast, start) is some(found)
+          and found.message == heard
+          and step.end == start + found.size
+      }
+      :damaged(run) => run.offset == at
+        and run.size == step.end - at
+        and every start in at..step.end { frame_at(broadcast, start) is none }
     }
   }
 
-  none
+  claim if frame_at(broadcast, at) is some(found) {
+    result is some(step) and step.piece == :good(found.message) and step.end == at + found.size
+  }
+
+  if at >= broadcast.size { return none }
+
+  // A frame that lost its last byte still passes if that equals the next frame's first byte, so
+  // the next may start inside its checksum. That's tried last, as a checksum can also just happen
+  // to look like the start of a frame.
+  for start in reverse max(at - checksum_bytes, 0)..at + 1 {
+    if frame_at(broadcast, start) is some(found) {
+      return Step { piece: :good(found.message), end: start + found.size }
+    }
+  }
+
+  // A damaged frame's size can't be trusted, so the next frame may start at any byte.
+  var end = at + 1
+  while end < broadcast.size and frame_at(broadcast, end) is none { end += 1 }
+
+  Step { piece: :damaged(Damage { offset: at, size: end - at }), end }
+}
+
+fn frame_at(broadcast: [u8], start: Size) -> Found? {
+  claim if result is some(found) {
+    found.size >= overhead_bytes and start + found.size <= broadcast.size
+  }
+
+  decode(try broadcast.slice(start, broadcast.size))
 }
 
 // A frame reads back as the message that was sent, whatever follows it.
@@ -79,7 +158,7 @@ fn decode(bytes: [u8]) -> Found? {
   Found { message: heard, size: overhead_bytes + payload.size }
 }
 
-spec fn wrapped(payload: [u8]) -> List<u8> {
+pub spec fn wrapped(payload: [u8]) -> List<u8> {
   checked = [sync] + big_endian_bytes(payload.size, 2) + payload
   checked + big_endian_bytes(Int(crc.crc32_of(0, checked)), 4)
 }
@@ -96,6 +175,11 @@ fn wrap(payload: [u8]) -> List<u8> {
 }
 
 fn unwrap(bytes: [u8]) -> [u8]? {
+  // Nothing is accepted unless its first byte, its size and its checksum are all right.
+  claim if result is some(payload) {
+    payload.size <= max_bytes - overhead_bytes and bytes.starts_with(wrapped(payload))
+  }
+
   claim every payload: List<u8> {
     if payload.size <= max_bytes - overhead_bytes and bytes.starts_with(wrapped(payload)) {
       result is some(found) and found == payload

@@ -25,6 +25,14 @@ test "the format, with a checksum from zlib" {
   expect codec.hex(wrap("hi")) == "b700026869fe0bcf24"
 }
 
+test "a frame may have 1,024 bytes, and no more" {
+  expect unwrap(wrap(List.filled(1017, u8(0))))?.size == 1017
+
+  var bytes = concat([[0xb7, 0x03, 0xfa], List.filled(1018, u8(0))])
+  bytes.put_be32(crc.crc32(0, bytes))
+  expect unwrap(bytes) is none
+}
+
 test "any flipped bit costs just its own frame" {
   for bit in 0..31 * 8 {
     var bytes = encode(announced_at(2))

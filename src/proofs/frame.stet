@@ -1,0 +1,133 @@
+// What a scan of a whole broadcast finds.
+part of frame
+
+// A message is only ever taken from a frame whose size and checksum are right.
+pub proof fn uses_only_checked_frames(broadcast: [u8], heard: Message) {
+  require pieces_in(broadcast).has(:good(heard))
+  claim any start in 0..broadcast.size {
+    unwrap(broadcast[start..]) is some(payload)
+      and broadcast[start..].starts_with(wrapped(payload))
+      and message.decode(payload) returns found
+      and found == heard
+  }
+
+  comes_from_a_frame(broadcast, 0, heard)
+}
+
+// Each byte that's in no good frame is reported.
+pub proof fn reports_damage(broadcast: [u8], byte: Size) {
+  require byte < broadcast.size, not is_inside_a_frame(broadcast, byte)
+  require frame_at(broadcast, byte) is none
+  claim is_reported(pieces_in(broadcast), byte)
+
+  reports_damage_from(broadcast, 0, byte)
+}
+
+// An intact frame is found whatever surrounds it, unless it starts inside another good frame.
+pub proof fn finds_intact_frame(broadcast: [u8], start: Size, end: Size, sent: Message) {
+  require start <= end <= broadcast.size, holds(broadcast[start..end], sent)
+  require not is_inside_a_frame(broadcast, start)
+  claim pieces_in(broadcast).has(:good(sent))
+
+  intact_frame_decodes(broadcast, start, end, sent)
+  finds_frame_from(broadcast, 0, start, sent)
+}
+
+// An undamaged broadcast gives just the messages that were sent, in order.
+pub proof fn scans_back(broadcast: [u8], sent: [Message]) {
+  require holds_all(broadcast, sent)
+  claim messages_among(pieces_in(broadcast)) == sent
+  claim damage_among(pieces_in(broadcast)).is_empty()
+
+  scans_back_from(broadcast, 0, sent)
+}
+
+pub proof fn holds_one_more(bytes: [u8], sent: [Message], added: [u8], next: Message) {
+  require holds_all(bytes, sent), holds(added, next)
+  decreases sent.size
+  claim holds_all(bytes + added, sent + [next])
+
+  if sent.is_empty() {
+    unfold holds(added, next)
+    prove added[1..head_bytes] == big_endian_bytes(added.size - overhead_bytes, 2)
+    prove holds_all(added, [next])
+  } else {
+    end = overhead_bytes + big_endian(bytes[1..head_bytes])
+    holds_one_more(bytes[end..], sent[1..], added, next)
+    prove (bytes + added)[1..head_bytes] == bytes[1..head_bytes]
+    prove (bytes + added)[..end] == bytes[..end]
+    prove (bytes + added)[end..] == bytes[end..] + added
+    prove (sent + [next])[1..] == sent[1..] + [next]
+  }
+}
+
+// Whether a good frame starts before this byte, and includes it.
+spec fn is_inside_a_frame(broadcast: [u8], byte: Size) -> Bool {
+  any start in 0..byte {
+    frame_at(broadcast, start) is some(found) and byte < start + found.size
+  }
+}
+
+spec fn is_reported(pieces: [Piece], byte: Int) -> Bool {
+  any piece in pieces {
+    piece is :damaged(run) and run.offset <= byte < run.offset + run.size
+  }
+}
+
+proof fn intact_frame_decodes(broadcast: [u8], start: Size, end: Size, sent: Message) {
+  require start <= end <= broadcast.size, holds(broadcast[start..end], sent)
+  claim frame_at(broadcast, start) is some(found)
+    and found.message == sent
+    and found.size == end - start
+
+  unfold holds(broadcast[start..end], sent)
+}
+
+proof fn comes_from_a_frame(broadcast: [u8], at: Size, heard: Message) {
+  require pieces_from(broadcast, at).has(:good(heard))
+  decreases max(broadcast.size - at, 0)
+  claim any start in 0..broadcast.size {
+    frame_at(broadcast, start) is some(found) and found.message == heard
+  }
+
+  if step_from(broadcast, at) is some(step) and step.piece != :good(heard) {
+    comes_from_a_frame(broadcast, step.end, heard)
+  }
+}
+
+proof fn reports_damage_from(broadcast: [u8], at: Size, byte: Size) {
+  require at <= byte < broadcast.size, not is_inside_a_frame(broadcast, byte)
+  require frame_at(broadcast, byte) is none
+  decreases byte - at
+  claim is_reported(pieces_from(broadcast, at), byte)
+
+  if step_from(broadcast, at) is some(step) and step.end <= byte {
+    reports_damage_from(broadcast, step.end, byte)
+  }
+}
+
+proof fn finds_frame_from(broadcast: [u8], at: Size, start: Size, sent: Message) {
+  require at <= start, not is_inside_a_frame(broadcast, start)
+  require frame_at(broadcast, start) is some(found) and found.message == sent
+  decreases start - at
+  claim pieces_from(broadcast, at).has(:good(sent))
+
+  if step_from(broadcast, at) is some(step) and at < start {
+    finds_frame_from(broadcast, step.end, start, sent)
+  }
+}
+
+proof fn scans_back_from(broadcast: [u8], at: Size, sent: [Message]) {
+  require at <= broadcast.size, holds_all(broadcast[at..], sent)
+  decreases sent.size
+  claim messages_among(pieces_from(broadcast, at)) == sent
+  claim damage_among(pieces_from(broadcast, at)).is_empty()
+
+  if not sent.is_empty() {
+    size = overhead_bytes + big_endian(broadcast[at..][1..head_bytes])
+    prove broadcast[at..][..size] == broadcast[at..at + size]
+    prove broadcast[at..][size..] == broadcast[at + size..]
+    intact_frame_decodes(broadcast, at, at + size, sent[0])
+    scans_back_from(broadcast, at + size, sent[1..])
+  }
+}
