@@ -85,6 +85,31 @@ pub spec fn size_of(measurements: [Measurement]) -> Int {
   masks_size(measurements) + reading_bytes * measurements.size
 }
 
+pub proof fn fewer_take_no_more_room(fewer: [Measurement], more: [Measurement]) {
+  require fewer.size <= more.size, every each in fewer { more.has(each) }
+  claim size_of(fewer) <= size_of(more)
+
+  narrower_filter(
+    all_satellites,
+    satellite => fewer.map(each => each.cell.satellite).has(satellite),
+    satellite => more.map(each => each.cell.satellite).has(satellite),
+  )
+  narrower_filter(
+    all_signals,
+    signal => fewer.map(each => each.cell.signal).has(signal),
+    signal => more.map(each => each.cell.signal).has(signal),
+  )
+  prove candidate_cells(fewer).size <= candidate_cells(more).size
+}
+
+pub proof fn size_of_one(measurements: [Measurement]) {
+  require measurements.size == 1
+  claim size_of(measurements) == 24
+
+  masks_give_cells(measurements)
+  filter_all(candidate_cells(measurements), cell => measurements.map(each => each.cell).has(cell))
+}
+
 // Whether the bytes are a grid of these measurements.
 pub spec fn holds(bytes: [u8], sent: [Measurement]) -> Bool {
   opaque
@@ -153,6 +178,14 @@ fn combinations(satellites: [Satellite], signals: [Signal]) -> List<Cell> {
 proof fn filter_keeps_order<T: Exact>(items: [T], keep: fn(T) -> Bool, before: fn(T, T) -> Bool) {
   require items.strictly_sorted(before)
   claim items.filter(keep).strictly_sorted(before)
+}
+
+proof fn narrower_filter<T: Exact>(items: [T], narrow: fn(T) -> Bool, wide: fn(T) -> Bool) {
+  require every item in items {
+    if narrow(item) { wide(item) }
+  }
+
+  claim items.filter(narrow).size <= items.filter(wide).size
 }
 
 proof fn product_is_in_order(satellites: [Satellite], signals: [Signal]) {

@@ -1,4 +1,6 @@
 // Decides which of an instant's measurements are sent, and which frame each goes in.
+part proofs/plan
+
 import ./frame
 import ./grid
 import ./measurement { Measurement, Signal, are_in_order }
@@ -24,35 +26,95 @@ pub fn fit(
   radio: Radio,
   priority: [Signal],
 ) -> List<List<Measurement>>? {
-  claim if result is some(parts) { parts.size >= 1 and is_within_limits(parts, radio) }
-
-  // What's sent is all the measurements above some priority, once each, and nothing else.
   claim if result is some(parts) {
-    any cutoff: Int {
-      parts.flat_map(part => part) == ranked_above(cutoff, measurements, priority)
-    }
+    is_best_fit(parts, measurements, radio, priority)
+  } else {
+    omits_nothing_that_fits([], measurements, radio, priority)
   }
 
   claim if result is some(parts) and are_in_order(measurements) {
     every part in parts { are_in_order(part) }
   }
 
+  claim never panics
+  claim terminates
+
   var cutoff = priority.size + measurement.signal_count + 1
   loop {
+    decreases cutoff
+    invariant every other: Int {
+      every cut: List<List<Measurement>> {
+        if is_way_to_send(ranked_above(other, measurements, priority), cut, radio) {
+          every each in ranked_above(other, measurements, priority) {
+            rank(each.cell.signal, priority) < cutoff
+          }
+        }
+      }
+    }
+
     kept = measurements.filter(each => rank(each.cell.signal, priority) < cutoff)
     worst = try kept.map(each => rank(each.cell.signal, priority)).max()
-    if split(kept, radio) is some(parts) {
-      prove kept == ranked_above(cutoff, measurements, priority)
-      return parts
+    prove kept == ranked_above(cutoff, measurements, priority)
+    if split(kept, radio) is some(parts) { return parts }
+
+    prove every other: Int {
+      if other > worst and every each in ranked_above(other, measurements, priority) {
+        rank(each.cell.signal, priority) < cutoff
+      } {
+        ranked_above(other, measurements, priority) == kept
+      }
+    } by {
+      same_choice(other, cutoff, measurements, priority)
     }
 
     cutoff = worst
   }
 }
 
+// Whether the parts keep to the radio's limits, and hold all the measurements above some priority,
+// once each, and nothing else. That priority has to be as low as it can be.
+pub spec fn is_best_fit(
+  parts: [List<Measurement>],
+  measurements: [Measurement],
+  radio: Radio,
+  priority: [Signal],
+) -> Bool {
+  opaque
+  sent = parts.flat_map(part => part)
+  is_within_limits(parts, radio)
+    and not sent.is_empty()
+    and (any cutoff: Int { sent == ranked_above(cutoff, measurements, priority) })
+    and omits_nothing_that_fits(sent, measurements, radio, priority)
+}
+
+// Whether `sent` has each signal that the radio could carry along with all the better ones, however
+// the frames were cut.
+pub spec fn omits_nothing_that_fits(
+  sent: [Measurement],
+  measurements: [Measurement],
+  radio: Radio,
+  priority: [Signal],
+) -> Bool {
+  every cutoff: Int {
+    every cut: List<List<Measurement>> {
+      if is_way_to_send(ranked_above(cutoff, measurements, priority), cut, radio) {
+        every each in ranked_above(cutoff, measurements, priority) { sent.has(each) }
+      }
+    }
+  }
+}
+
 pub spec fn is_within_limits(parts: [List<Measurement>], radio: Radio) -> Bool {
   parts.size <= radio.max_frames
     and every part in parts { header_bytes + grid.size_of(part) <= radio.frame_bytes }
+}
+
+spec fn is_way_to_send(
+  measurements: [Measurement],
+  cut: [List<Measurement>],
+  radio: Radio,
+) -> Bool {
+  cut.flat_map(part => part) == measurements and is_within_limits(cut, radio)
 }
 
 spec fn ranked_above(
@@ -75,10 +137,25 @@ fn split(measurements: [Measurement], radio: Radio) -> List<List<Measurement>>? 
     every part in parts { are_in_order(part) }
   }
 
+  claim every cut: List<List<Measurement>> {
+    if is_way_to_send(measurements, cut, radio) { result is not none }
+  }
+
   var parts = List<List<Measurement>>(), at = 0
   while at < measurements.size {
+    // No other way of cutting gets further with as many frames.
+    invariant every cut: List<List<Measurement>> {
+      if is_way_to_send(measurements, cut, radio) { sent_after(parts.size, cut) <= at }
+    }
+
     if parts.size == radio.max_frames { return none }
     count = count_that_fits(measurements[at..], radio.frame_bytes)
+    prove every cut: List<List<Measurement>> {
+      if is_way_to_send(measurements, cut, radio) { sent_after(parts.size + 1, cut) <= at + count }
+    } by {
+      filling_stays_ahead(measurements, cut, radio, parts.size, at, count)
+    }
+
     parts.push(copy measurements[at..][..count])
     at += count
   }
@@ -91,9 +168,14 @@ fn count_that_fits(measurements: [Measurement], frame_bytes: FrameBytes) -> Int 
   require measurements.size >= 1
   claim 1 <= result <= measurements.size
   claim header_bytes + grid.size_of(measurements[..result]) <= frame_bytes
+  claim result == measurements.size
+    or header_bytes + grid.size_of(measurements[..result + 1]) > frame_bytes
 
+  proof grid.size_of_one(measurements[..1])
   room = frame_bytes - header_bytes
   for count in reverse 1..min(measurements.size, room / grid.reading_bytes) + 1 {
+    invariant count > 1
+
     if grid.byte_count(measurements[..count]) <= room { return count }
   }
 
