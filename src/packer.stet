@@ -3,7 +3,7 @@ import crc
 import ./frame
 import ./grid
 import ./measurement { Measurement, MeasurementSet, Signal }
-import ./message { Announcement, Batch, Instant, Part, Slot }
+import ./message { Announcement, Batch, Instant, Message, Part, Slot }
 import ./plan { Radio }
 import ./station { Site }
 import ./times { Time }
@@ -20,30 +20,127 @@ pub data Broadcast {
   bytes: List<u8> = [],
   frame_count: Int = 0,
   drops: Map<Signal, Int> = Map(),  // How many instants each signal was dropped from.
+  packings: ProofOnly<List<Packing>> = proof_only([]),
 }
+
+// How one observation is sent.
+pub data Packing { announcement: Announcement?, batch: Batch, parts: List<List<Measurement>> }
+  where parts.size == batch.frame_count
 
 // The observations are sent in the order given, which should be that of their times.
 pub fn pack(observations: [Observation], settings: Settings) -> Broadcast fails TooLarge {
-  var broadcast = Broadcast {}, announced_at = Map<Site, Time>()
-  for Observation { site, time, measurements } in observations {
-    if is_announcement_due(announced_at.get(site), time, settings.announce_every) {
-      broadcast.add(frame.encode(:announcement(Announcement { site, time })))
-      announced_at[site] = time
+  claim if succeeds {
+    are_packings_of(result.packings, observations, settings)
+      and frame.holds_all(result.bytes, messages_of(result.packings))
+  }
+
+  // It only refuses an observation of which nothing can be sent.
+  claim if fails refused {
+    any each in observations {
+      refused == TooLarge { site: each.site, time: each.time }
+        and plan.omits_nothing_that_fits(
+          [],
+          each.measurements.items,
+          settings.radio,
+          settings.priority,
+        )
     }
+  }
+
+  claim before Broadcast.add(_, bytes) { bytes.size <= settings.radio.frame_bytes }
+
+  var broadcast = Broadcast {}, announced_at = Map<Site, Time>()
+  for at, Observation { site, time, measurements } in observations {
+    invariant are_packings_of(broadcast.packings, observations[..at], settings)
+    invariant frame.holds_all(broadcast.bytes, messages_of(broadcast.packings))
+    invariant every known, _ in announced_at { announces(broadcast.packings, known) }
 
     parts = plan.fit(measurements.items, settings.radio, settings.priority)
       else fail TooLarge { site, time }
-    for bytes in frames_for(Instant { base: site.base(), time }, parts, settings.radio) {
-      broadcast.add(bytes)
-    }
 
     sent = signals_in(parts.flat_map(part => part))
     for signal in signals_in(measurements.items).difference(sent) {
       broadcast.drops.increment(signal)
     }
+
+    var announcement: Announcement? = none
+    if is_announcement_due(announced_at.get(site), time, settings.announce_every) {
+      announcement = Announcement { site, time }
+      announced_at[site] = time
+    }
+
+    instant = Instant { base: site.base(), time }
+    batch = Batch { instant, tag: tag_of(parts), frame_count: parts.size }
+    broadcast.send(Packing { announcement, batch, parts }, settings.radio)
   }
 
   broadcast
+}
+
+// Whether each observation is sent in turn, and its base's position has been announced by then.
+pub spec fn are_packings_of(
+  packings: [Packing],
+  observations: [Observation],
+  settings: Settings,
+) -> Bool {
+  packings.size == observations.size and every at, observation in observations {
+    packings[at].carries(observation, settings) and announces(packings[..at + 1], observation.site)
+  }
+}
+
+// Whether it has the observation's chosen measurements, under its own base and time.
+pub spec fn Packing.carries(self, observation: Observation, settings: Settings) -> Bool {
+  Observation { site, time, measurements } = observation
+  site.is_at(@batch.instant.base)
+    and @batch.instant.time == time
+    and (@announcement is none or @announcement == Announcement { site, time })
+    and plan.is_best_fit(@parts, measurements.items, settings.radio, settings.priority)
+}
+
+pub spec fn announces(packings: [Packing], site: Site) -> Bool {
+  any each in packings {
+    each.announcement is some(announcement) and announcement.site == site
+  }
+}
+
+pub spec fn messages_of(packings: [Packing]) -> List<Message> {
+  packings.flat_map(each => each.announcement_messages() + part_messages(each.batch, each.parts))
+}
+
+spec fn Packing.announcement_messages(self) -> List<Message> {
+  if @announcement is some(announcement) { [:announcement(announcement)] } else { [] }
+}
+
+spec fn part_messages(batch: Batch, parts: [List<Measurement>]) -> List<Message> {
+  require parts.size == batch.frame_count
+
+  range_list(0, parts.size)
+    .map(index => Message.part(Part { slot: Slot { batch, index }, measurements: parts[index] }))
+}
+
+fn Broadcast.send(edit self, packing: Packing, radio: Radio) {
+  proved require plan.is_within_limits(packing.parts, radio)
+  proved require every part in packing.parts { measurement.are_in_order(part) }
+  proved require frame.holds_all(@bytes, messages_of(@packings))
+  claim @packings == old @packings + [packing]
+  claim frame.holds_all(@bytes, messages_of(@packings))
+
+  if packing.announcement is some(announcement) {
+    bytes = frame.encode(:announcement(announcement))
+    proof frame.holds_one_more(@bytes, messages_of(@packings), bytes, :announcement(announcement))
+    @add(bytes)
+  }
+
+  spec earlier = messages_of(@packings) + packing.announcement_messages()
+  spec messages = part_messages(packing.batch, packing.parts)
+  for index, bytes in frames_for(packing.batch, packing.parts, radio) {
+    invariant frame.holds_all(@bytes, earlier + messages[..index])
+
+    proof frame.holds_one_more(@bytes, earlier + messages[..index], bytes, messages[index])
+    @add(bytes)
+  }
+
+  @packings = proof_only(@packings + [packing])
 }
 
 fn Broadcast.add(edit self, frame_bytes: [u8]) {
@@ -55,8 +152,8 @@ fn is_announcement_due(last: Time?, now: Time, interval: Duration) -> Bool {
   if last is some(earlier) { Duration.from_ms(now - earlier) >= interval } else { true }
 }
 
-fn frames_for(instant: Instant, parts: [List<Measurement>], radio: Radio) -> List<List<u8>> {
-  require 1 <= parts.size <= radio.max_frames
+fn frames_for(batch: Batch, parts: [List<Measurement>], radio: Radio) -> List<List<u8>> {
+  require parts.size == batch.frame_count
   proved require plan.is_within_limits(parts, radio)
   proved require every part in parts { measurement.are_in_order(part) }
 
@@ -64,7 +161,9 @@ fn frames_for(instant: Instant, parts: [List<Measurement>], radio: Radio) -> Lis
   claim result.size <= radio.max_frames
     and every bytes in result { bytes.size <= radio.frame_bytes }
 
-  batch = Batch { instant, tag: tag_of(parts), frame_count: parts.size }
+  claim result.size == parts.size
+    and every index, bytes in result { frame.holds(bytes, part_messages(batch, parts)[index]) }
+
   var frames = List<List<u8>>()
   for index, measurements in parts {
     frames.push(frame.encode(:part(Part { slot: Slot { batch, index }, measurements })))
