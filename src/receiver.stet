@@ -1,7 +1,8 @@
 // The paver's end of the radio. It releases an instant once that's complete and its own base's
 // position has been announced, whichever comes last.
+import ./arrivals
 import ./assembler { Assembler, Complete }
-import ./message { Batch, Message }
+import ./message { Batch, Instant, Message }
 import ./station { Base, Site }
 import ./times { Time }
 
@@ -21,39 +22,99 @@ pub type Receiver {
   sites: Map<Base, Site> = Map(),
   awaiting_position: Map<Base, List<Complete>> = Map(),
   released: List<Outcome> = [],
-
-  // A saved broadcast has no arrival times, so the clock is the latest time that a frame has
-  // carried.
   clock: Time = 0,
-  announced: ProofOnly<List<Site>> = proof_only([]),
+  pub readonly heard: ProofOnly<List<Message>> = proof_only([]),
 }
-  claim every base, site in @sites { site.is_at(base) and @announced.has(site) }
+  claim @clock == arrivals.clock_after(@heard)
+  claim has_assembled(@assembler, @heard)
+  claim every base, site in @sites { site.is_at(base) and arrivals.was_announced(@heard, site) }
+  claim every base: Base { @sites.has(base) == arrivals.knows_position(@heard, base) }
   claim every base, held in @awaiting_position {
-    every complete in held { complete.batch.instant.base == base }
+    every complete in held {
+      complete.batch.instant.base == base
+        and arrivals.have_arrived(@heard, complete.batch, complete.parts)
+    }
+  }
+  // A complete instant is either held once, or has been released once.
+  claim every instant: Instant {
+    (@awaiting_position.get(instant.base) else []).count(each => each.batch.instant == instant)
+      == once_if(@assembler.completed.has(instant) and not @sites.has(instant.base))
+  }
+  claim every instant: Instant {
+    @released.count(each => each.batch.instant == instant)
+      == once_if(arrivals.is_usable(@heard, instant))
+  }
+  claim every each in @released {
+    each.status is :released(at) and arrivals.release_time(@heard, each.batch.instant) == at
   }
 
+pub spec fn once_if(condition: Bool) -> Int {
+  if condition { 1 } else { 0 }
+}
+
+// Whether its measurements and its position are all among the messages, and its time is right.
+pub spec fn Release.comes_from(self, heard: [Message]) -> Bool {
+  arrivals.have_arrived(heard, @complete.batch, @complete.parts)
+    and arrivals.was_announced(heard, @site)
+    and arrivals.release_time(heard, @complete.batch.instant) == @at
+}
+
 pub fn Receiver.new() -> Receiver {
-  claim result.announced.is_empty()
+  claim result.heard.is_empty()
 
   Receiver {}
 }
 
 // Returns the instants that this message releases.
 pub fn Receiver.hear(edit self, heard: Message) -> List<Release> {
-  claim @announced
-    == if heard is :announcement(each) { old @announced + [each.site] } else { old @announced }
+  claim @heard == old @heard + [heard]
+  claim every release in result { release.comes_from(@heard) }
 
-  // A position is only ever one that its station announced.
-  claim every release in result { @announced.has(release.site) }
-
-  @clock = max(@clock, heard.time())
-  base = match heard {
-    :announcement(announcement) => @note_site(announcement.site)
-    :part(part) => @note_part(part)
+  // An instant is released once, by the message that makes it usable, and by no other.
+  claim every instant: Instant {
+    result.count(release => release.complete.batch.instant == instant) == once_if(
+      arrivals.is_usable(@heard, instant) and not arrivals.is_usable(old @heard, instant)
+    )
   }
+
+  spec earlier = @heard
+  prove every instant: Instant {
+    if arrivals.is_usable(earlier, instant) {
+      arrivals.is_usable(earlier + [heard], instant)
+        and arrivals.release_time(earlier + [heard], instant)
+          == arrivals.release_time(earlier, instant)
+    } else if arrivals.is_usable(earlier + [heard], instant) {
+      arrivals.release_time(earlier + [heard], instant) == arrivals.clock_after(earlier + [heard])
+    }
+  } by {
+    arrivals.release_time_is_set_once(earlier, heard, instant)
+  }
+
+  base = match heard {
+    :announcement(announcement) => announcement.site.base()
+    :part(part) => part.slot.batch.instant.base
+  }
+
+  if heard is :announcement(announcement) { @sites[base] = announcement.site }
+  if assemble(edit @assembler, heard, @heard) is some(complete) {
+    @awaiting_position.get_or_insert(base, []).push(complete)
+  }
+
+  @heard = proof_only(@heard + [heard])
+  @clock = max(@clock, heard.time())
 
   site = @sites.get(base) else return []
   ready = @awaiting_position.swap_remove(base) else return []
+  prove every instant: Instant {
+    ready.count(each => each.batch.instant == instant)
+      == once_if(arrivals.is_usable(@heard, instant) and not arrivals.is_usable(earlier, instant))
+  }
+
+  prove every each in ready {
+    ready.count(other => other.batch.instant == each.batch.instant) >= 1
+  }
+
+  prove every each in ready { arrivals.release_time(@heard, each.batch.instant) == @clock }
   @released += ready.map(complete => outcome_of(complete, :released(@clock)))
   ready.map(complete => Release { complete, site, at: @clock })
 }
@@ -80,20 +141,46 @@ pub fn Receiver.outcomes(self) -> List<Outcome> {
 pub fn Outcome.time(self) -> Time { @batch.instant.time }
 pub fn Outcome.station(self) -> station.Station { @batch.instant.base.station }
 
-fn Receiver.note_site(edit self, site: Site) -> Base {
-  base = site.base()
-  @announced = proof_only(@announced + [site])
-  @sites[base] = site
-  base
+spec fn has_assembled(parts: Assembler, heard: [Message]) -> Bool {
+  (every part: message.Part { parts.heard.has(part) == heard.has(:part(part)) })
+    and every instant: Instant {
+      parts.completed.has(instant) == arrivals.has_all_frames(heard, instant)
+    }
 }
 
-fn Receiver.note_part(edit self, part: message.Part) -> Base {
-  base = part.slot.batch.instant.base
-  if @assembler.add(part) is some(complete) {
-    @awaiting_position.get_or_insert(base, []).push(complete)
+// Returns the instant that this message completes.
+fn assemble(edit parts: Assembler, heard: Message, earlier: ProofOnly<List<Message>>) -> Complete? {
+  proved require has_assembled(parts, earlier)
+  claim has_assembled(parts, earlier + [heard])
+  claim if result is some(complete) {
+    heard is :part(part)
+      and complete.batch == part.slot.batch
+      and not (old parts.completed).has(complete.batch.instant)
+      and arrivals.have_arrived(earlier + [heard], complete.batch, complete.parts)
   }
 
-  base
+  claim every instant: Instant {
+    parts.completed.has(instant)
+      == ((old parts.completed).has(instant) or result?.batch.instant == instant)
+  }
+
+  complete = if heard is :part(part) { parts.add(part) } else { none }
+  prove every part: message.Part {
+    parts.heard.has(part) == (earlier + [heard]).has(:part(part))
+  }
+
+  prove if complete is some(whole) { arrivals.is_whole(earlier + [heard], whole.batch) }
+  prove if heard is :part(part) and arrivals.is_whole(earlier + [heard], part.slot.batch) {
+    parts.completed.has(part.slot.batch.instant)
+  }
+
+  prove every instant: Instant {
+    parts.completed.has(instant) == arrivals.has_all_frames(earlier + [heard], instant)
+  } by {
+    arrivals.only_a_part_completes(earlier, heard, instant)
+  }
+
+  complete
 }
 
 fn outcome_of(complete: Complete, status: Status) -> Outcome {

@@ -1,0 +1,87 @@
+// What the paver is owed, given the messages that have arrived. These are the words of the claims,
+// and none of it runs.
+import ./measurement { Measurement }
+import ./message { Batch, Instant, Message, Part, Slot }
+import ./station { Base, Site }
+import ./times { Time }
+
+pub spec fn is_usable(heard: [Message], instant: Instant) -> Bool {
+  has_all_frames(heard, instant) and knows_position(heard, instant.base)
+}
+
+// Whether every frame of some one packing of the instant has arrived.
+pub spec fn has_all_frames(heard: [Message], instant: Instant) -> Bool {
+  opaque
+  any batch: Batch { batch.instant == instant and is_whole(heard, batch) }
+}
+
+pub spec fn is_whole(heard: [Message], batch: Batch) -> Bool {
+  every index in 0..batch.frame_count {
+    any each in heard { each is :part(part) and part.slot == Slot { batch, index } }
+  }
+}
+
+// Whether there's a part for each of the batch's frames, and each arrived as that frame.
+pub spec fn have_arrived(heard: [Message], batch: Batch, parts: [List<Measurement>]) -> Bool {
+  parts.size == batch.frame_count and every index, measurements in parts {
+    heard.has(:part(Part { slot: Slot { batch, index }, measurements }))
+  }
+}
+
+pub spec fn knows_position(heard: [Message], base: Base) -> Bool {
+  any each in heard {
+    each is :announcement(announcement) and announcement.site.is_at(base)
+  }
+}
+
+pub spec fn was_announced(heard: [Message], site: Site) -> Bool {
+  any each in heard {
+    each is :announcement(announcement) and announcement.site == site
+  }
+}
+
+// A saved broadcast has no arrival times, so the clock is the latest time that a frame has carried.
+pub spec fn clock_after(heard: [Message]) -> Time {
+  claim every each in heard { each.time() <= result }
+  claim heard.is_empty() or any each in heard { each.time() == result }
+
+  last = heard.last() else return 0
+  max(clock_after(heard[..heard.size - 1]), last.time())
+}
+
+// The clock's time at the message that first made the instant usable.
+pub spec fn release_time(heard: [Message], instant: Instant) -> Time? {
+  if heard.is_empty() or not is_usable(heard, instant) { return none }
+  release_time(heard[..heard.size - 1], instant) else clock_after(heard)
+}
+
+pub proof fn only_a_part_completes(heard: [Message], next: Message, instant: Instant) {
+  claim has_all_frames(heard + [next], instant)
+    == (has_all_frames(heard, instant)
+      or (next is :part(part)
+        and part.slot.batch.instant == instant
+        and is_whole(heard + [next], part.slot.batch)))
+
+  prove every batch: Batch {
+    if is_whole(heard, batch) { is_whole(heard + [next], batch) }
+  }
+
+  prove every batch: Batch {
+    if is_whole(heard + [next], batch) {
+      is_whole(heard, batch) or (next is :part(part) and part.slot.batch == batch)
+    }
+  }
+}
+
+pub proof fn release_time_is_set_once(heard: [Message], next: Message, instant: Instant) {
+  claim (release_time(heard, instant) is not none) == is_usable(heard, instant)
+  claim if is_usable(heard, instant) {
+    is_usable(heard + [next], instant)
+      and release_time(heard + [next], instant) == release_time(heard, instant)
+  } else if is_usable(heard + [next], instant) {
+    release_time(heard + [next], instant) == clock_after(heard + [next])
+  }
+
+  only_a_part_completes(heard, next, instant)
+  prove (heard + [next])[..heard.size] == heard
+}
