@@ -15,6 +15,10 @@ pub spec fn has_all_frames(heard: [Message], instant: Instant) -> Bool {
   any batch: Batch { batch.instant == instant and is_whole(heard, batch) }
 }
 
+pub spec fn has_any_frame(heard: [Message], instant: Instant) -> Bool {
+  any each in heard { each is :part(part) and part.slot.batch.instant == instant }
+}
+
 pub spec fn is_whole(heard: [Message], batch: Batch) -> Bool {
   every index in 0..batch.frame_count {
     any each in heard { each is :part(part) and part.slot == Slot { batch, index } }
@@ -84,4 +88,16 @@ pub proof fn release_time_is_set_once(heard: [Message], next: Message, instant: 
 
   only_a_part_completes(heard, next, instant)
   prove (heard + [next])[..heard.size] == heard
+}
+
+pub proof fn whole_has_a_frame(heard: [Message], instant: Instant) {
+  claim if has_all_frames(heard, instant) { has_any_frame(heard, instant) }
+
+  prove every batch: Batch {
+    if is_whole(heard, batch) {
+      any each in heard {
+        each is :part(part) and part.slot == Slot { batch, index: 0 }
+      }
+    }
+  }
 }

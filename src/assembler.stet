@@ -105,14 +105,42 @@ pub data Incomplete { batch: Batch, frames_heard: Int }
 // Returns the instants that still lack a frame. Of several packings of one, it gives that which
 // lacks fewest.
 pub fn Assembler.incomplete(self) -> List<Incomplete> {
+  claim every instant: Instant {
+    is_lacking = not @completed.has(instant)
+      and any part in @heard { part.slot.batch.instant == instant }
+    result.count(each => each.batch.instant == instant) == if is_lacking { 1 } else { 0 }
+  }
+
   var counts = Map<Batch, Int>()
   for slot, _ in @waiting {
+    invariant every batch, _ in counts {
+      not @completed.has(batch.instant) and any part in @heard { part.slot.batch == batch }
+    }
+
+    invariant every other, _ in @waiting {
+      _rest.has(other) or @completed.has(other.batch.instant) or counts.has(other.batch)
+    }
+
     if not @completed.has(slot.batch.instant) { counts.increment(slot.batch) }
   }
 
   var found = counts.map((batch, frames_heard) => Incomplete { batch, frames_heard })
   found.sort_by(each => (each.batch.frame_count - each.frames_heard, each.batch.frame_count))
-  var seen = Set<Instant>()
-  found.retain(each => seen.add(each.batch.instant))
-  found
+  prove every each in found { counts.has(each.batch) }
+  prove every batch, _ in counts {
+    any each in found { each.batch == batch }
+  }
+
+  var seen = Set<Instant>(), nearest = List<Incomplete>()
+  for at, each in found {
+    invariant every instant: Instant {
+      seen.has(instant) == (any other in found[..at] { other.batch.instant == instant })
+        and nearest.count(other => other.batch.instant == instant)
+          == if seen.has(instant) { 1 } else { 0 }
+    }
+
+    if seen.add(each.batch.instant) { nearest.push(each) }
+  }
+
+  nearest
 }

@@ -121,21 +121,98 @@ pub fn Receiver.hear(edit self, heard: Message) -> List<Release> {
 
 // Returns an outcome for each instant of which any frame was heard, by time and then by station.
 pub fn Receiver.outcomes(self) -> List<Outcome> {
-  var outcomes = copy @released
-  for _, held in @awaiting_position {
-    outcomes += held.map(complete => outcome_of(complete, :no_position))
+  claim every instant: Instant {
+    result.count(each => each.batch.instant == instant)
+      == once_if(arrivals.has_any_frame(@heard, instant))
   }
 
-  for each in @assembler.incomplete() {
-    outcomes.push(Outcome {
-      batch: each.batch,
-      frames_heard: each.frames_heard,
-      status: :incomplete,
-    })
+  claim every each in result { each.status == status_after(@heard, each.batch.instant) }
+  claim are_by_time(result)
+
+  unplaced = @unplaced()
+  incomplete = @incomplete()
+  var outcomes = @released + unplaced + incomplete
+  prove every instant: Instant {
+    outcomes.count(each => each.batch.instant == instant)
+      == once_if(arrivals.has_any_frame(@heard, instant))
+  } by {
+    arrivals.whole_has_a_frame(@heard, instant)
   }
 
   outcomes.sort_by(each => (each.time(), each.station()))
   outcomes
+}
+
+fn Receiver.unplaced(self) -> List<Outcome> {
+  claim every each in result { each.status == status_after(@heard, each.batch.instant) }
+  claim every instant: Instant {
+    result.count(each => each.batch.instant == instant)
+      == once_if(@assembler.completed.has(instant) and not @sites.has(instant.base))
+  }
+
+  var outcomes = List<Outcome>()
+  for _base, held in @awaiting_position {
+    invariant every each in outcomes { each.status == status_after(@heard, each.batch.instant) }
+    invariant every instant: Instant {
+      outcomes.count(each => each.batch.instant == instant) == once_if(
+        @assembler.completed.has(instant)
+          and not @sites.has(instant.base)
+          and not _rest.has(instant.base)
+      )
+    }
+
+    prove every each in held {
+      held.count(other => other.batch.instant == each.batch.instant) >= 1
+    }
+
+    prove every each in held { status_after(@heard, each.batch.instant) == :no_position }
+    added = held.map(complete => outcome_of(complete, :no_position))
+    prove every instant: Instant {
+      added.count(each => each.batch.instant == instant)
+        == held.count(each => each.batch.instant == instant)
+    }
+
+    prove every instant: Instant {
+      instant.base == _base or held.count(each => each.batch.instant == instant) == 0
+    }
+
+    outcomes += added
+  }
+
+  outcomes
+}
+
+fn Receiver.incomplete(self) -> List<Outcome> {
+  claim every each in result { each.status == status_after(@heard, each.batch.instant) }
+  claim every instant: Instant {
+    result.count(each => each.batch.instant == instant)
+      == once_if(arrivals.has_any_frame(@heard, instant) and not @assembler.completed.has(instant))
+  }
+
+  lacking = @assembler.incomplete()
+  prove every each in lacking {
+    lacking.count(other => other.batch.instant == each.batch.instant) >= 1
+  }
+
+  prove every each in lacking { status_after(@heard, each.batch.instant) == :incomplete }
+  lacking.map(each => Outcome {
+    batch: each.batch,
+    frames_heard: each.frames_heard,
+    status: :incomplete,
+  })
+}
+
+pub spec fn status_after(heard: [Message], instant: Instant) -> Status {
+  if arrivals.release_time(heard, instant) is some(at) { return :released(at) }
+  if arrivals.has_all_frames(heard, instant) { :no_position } else { :incomplete }
+}
+
+pub spec fn are_by_time(outcomes: [Outcome]) -> Bool {
+  every j in 0..outcomes.size {
+    every i in 0..j {
+      outcomes[i].batch.instant.time <= outcomes[j].batch.instant.time
+    }
+  }
 }
 
 pub fn Outcome.time(self) -> Time { @batch.instant.time }
