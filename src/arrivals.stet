@@ -101,3 +101,16 @@ pub proof fn whole_has_a_frame(heard: [Message], instant: Instant) {
     }
   }
 }
+
+pub proof fn release_time_lasts(earlier: [Message], heard: [Message], instant: Instant) {
+  require earlier.is_prefix_of(heard), release_time(earlier, instant) is not none
+  decreases heard.size
+  claim release_time(heard, instant) == release_time(earlier, instant)
+
+  if earlier.size < heard.size {
+    last = heard.size - 1
+    release_time_lasts(earlier, heard[..last], instant)
+    release_time_is_set_once(heard[..last], heard[last], instant)
+    prove heard[..last] + [heard[last]] == heard
+  }
+}

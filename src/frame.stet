@@ -73,6 +73,8 @@ pub Scanner is Iterator {
 
 pub spec fn pieces_in(broadcast: [u8]) -> List<Piece> { pieces_from(broadcast, 0) }
 
+pub spec fn messages_in(broadcast: [u8]) -> List<Message> { messages_among(pieces_in(broadcast)) }
+
 pub spec fn messages_among(pieces: [Piece]) -> List<Message> {
   pieces.flat_map(piece => if piece is :good(heard) { [heard] } else { [] })
 }

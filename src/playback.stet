@@ -1,6 +1,8 @@
 // Plays a saved broadcast to a receiver.
+import ./arrivals
 import ./frame { Damage }
 import ./gaps { MaxAge, Span }
+import ./message { Instant, Message }
 import ./receiver { Outcome, Receiver, Release }
 import ./station { Station }
 import ./times { Time }
@@ -14,25 +16,107 @@ pub data Playback { outcomes: List<Outcome>, damage: List<Damage>, extent: Exten
 // time.
 pub fn play<E>(broadcast: [u8], followed: Station?, on_release: fn(Release) fails E) -> Playback
     fails E {
+  spec messages = frame.messages_in(broadcast)
+  claim if succeeds {
+    are_outcomes_of(result.outcomes, messages, followed)
+      and result.damage == frame.damage_among(frame.pieces_in(broadcast))
+      and is_extent_of(result.extent, messages)
+  }
+
+  // Each usable instant of a followed station is delivered once, and nothing else is.
+  claim before deliver(release, _) {
+    release.comes_from(messages) and follows(followed, release.complete.batch.instant)
+  }
+
+  claim before deliver(release, _) { not was_delivered(release.complete.batch.instant) }
+  claim if succeeds { has_delivered_all(messages, followed) }
+
+  spec pieces = frame.pieces_in(broadcast)
+  spec var done: List<frame.Piece> = []
   var paver = Receiver.new(), damage = List<Damage>()
   var extent: Extent? = none
   for piece in frame.scan(broadcast) {
+    invariant done + _rest.remaining() == pieces
+    invariant paver.heard == frame.messages_among(done) and damage == frame.damage_among(done)
+    invariant is_extent_of(extent, paver.heard)
+    invariant has_delivered_all(paver.heard, followed)
+
+    spec done = done + [piece]
     match piece {
       :damaged(run) => damage.push(run)
       :good(heard) => {
         extent = widened(extent, heard.time())
-        for release in paver.hear(heard) {
-          if is_followed(release.site.station, followed) { on_release(release) }
+        spec earlier = paver.heard
+        releases = paver.hear(heard)
+        proof earlier_pieces_give_earlier_messages(done, pieces)
+        for at, release in releases {
+          invariant every instant: Instant {
+            was_delivered(instant)
+              == (follows(followed, instant)
+                and (arrivals.is_usable(earlier, instant)
+                  or releases[..at].count(each => each.complete.batch.instant == instant) > 0))
+          }
+
+          proof receiver.still_comes_from(release, paver.heard, messages)
+          prove releases[..at + 1].count(
+            each => each.complete.batch.instant == release.complete.batch.instant
+          ) <= releases.count(each => each.complete.batch.instant == release.complete.batch.instant)
+          if is_followed(release.site.station, followed) { deliver(release, on_release) }
         }
       }
     }
   }
 
-  Playback {
-    outcomes: paver.outcomes().filter(each => is_followed(each.station(), followed)),
-    damage,
-    extent,
+  Playback { outcomes: followed_outcomes(paver, followed), damage, extent }
+}
+
+// A claim can't name a callback's calls, so they all have to go through here.
+fn deliver<E>(release: Release, on_release: fn(Release) fails E) fails E { on_release(release) }
+
+spec fn was_delivered(instant: Instant) -> Bool {
+  any deliver(release, _) returned _ { release.complete.batch.instant == instant }
+}
+
+spec fn has_delivered_all(heard: [Message], followed: Station?) -> Bool {
+  every instant: Instant {
+    was_delivered(instant) == (follows(followed, instant) and arrivals.is_usable(heard, instant))
   }
+}
+
+fn followed_outcomes(paver: Receiver, followed: Station?) -> List<Outcome> {
+  claim are_outcomes_of(result, paver.heard, followed)
+
+  paver.outcomes().filter(each => is_followed(each.station(), followed))
+}
+
+pub spec fn are_outcomes_of(outcomes: [Outcome], heard: [Message], followed: Station?) -> Bool {
+  opaque
+  receiver.are_by_time(outcomes)
+    and (every each in outcomes {
+      each.status == receiver.status_after(heard, each.batch.instant)
+    })
+    and every instant: Instant {
+      outcomes.count(each => each.batch.instant == instant)
+        == receiver.once_if(follows(followed, instant) and arrivals.has_any_frame(heard, instant))
+    }
+}
+
+pub spec fn follows(followed: Station?, instant: Instant) -> Bool {
+  if followed is some(chosen) { instant.base.station == chosen } else { true }
+}
+
+pub spec fn is_extent_of(extent: Extent?, heard: [Message]) -> Bool {
+  Extent { earliest, latest } = extent else return heard.is_empty()
+  (every each in heard { earliest <= each.time() <= latest })
+    and (any each in heard { each.time() == earliest })
+    and any each in heard { each.time() == latest }
+}
+
+proof fn earlier_pieces_give_earlier_messages(done: [frame.Piece], pieces: [frame.Piece]) {
+  require done.is_prefix_of(pieces)
+  claim frame.messages_among(done).is_prefix_of(frame.messages_among(pieces))
+
+  prove pieces == done + pieces[done.size..]
 }
 
 // Whether there were instants, and all of them came through with no damage.

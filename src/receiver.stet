@@ -59,6 +59,14 @@ pub spec fn Release.comes_from(self, heard: [Message]) -> Bool {
     and arrivals.release_time(heard, @complete.batch.instant) == @at
 }
 
+pub proof fn still_comes_from(release: Release, earlier: [Message], heard: [Message]) {
+  require release.comes_from(earlier), earlier.is_prefix_of(heard)
+  claim release.comes_from(heard)
+
+  arrivals.release_time_lasts(earlier, heard, release.complete.batch.instant)
+  prove every each in earlier { heard.has(each) }
+}
+
 pub fn Receiver.new() -> Receiver {
   claim result.heard.is_empty()
 

@@ -36,7 +36,7 @@ pub proof fn finds_intact_frame(broadcast: [u8], start: Size, end: Size, sent: M
 // An undamaged broadcast gives just the messages that were sent, in order.
 pub proof fn scans_back(broadcast: [u8], sent: [Message]) {
   require holds_all(broadcast, sent)
-  claim messages_among(pieces_in(broadcast)) == sent
+  claim messages_in(broadcast) == sent
   claim damage_among(pieces_in(broadcast)).is_empty()
 
   scans_back_from(broadcast, 0, sent)
