@@ -59,6 +59,14 @@ pub spec fn release_time(heard: [Message], instant: Instant) -> Time? {
   release_time(heard[..heard.size - 1], instant) else clock_after(heard)
 }
 
+// Whether the messages that had arrived by `now` made the instant usable.
+pub spec fn is_usable_at(heard: [Message], instant: Instant, now: Int) -> Bool {
+  opaque
+  any count in 0..heard.size + 1 {
+    clock_after(heard[..count]) <= now and is_usable(heard[..count], instant)
+  }
+}
+
 pub proof fn only_a_part_completes(heard: [Message], next: Message, instant: Instant) {
   claim has_all_frames(heard + [next], instant)
     == (has_all_frames(heard, instant)
@@ -112,5 +120,24 @@ pub proof fn release_time_lasts(earlier: [Message], heard: [Message], instant: I
     release_time_lasts(earlier, heard[..last], instant)
     release_time_is_set_once(heard[..last], heard[last], instant)
     prove heard[..last] + [heard[last]] == heard
+  }
+}
+
+pub proof fn is_usable_from_release(heard: [Message], instant: Instant, now: Int) {
+  decreases heard.size
+  claim is_usable_at(heard, instant, now)
+    == (release_time(heard, instant) is some(at) and at <= now)
+  claim if release_time(heard, instant) is some(at) { instant.time <= at <= clock_after(heard) }
+
+  whole_has_a_frame(heard, instant)
+  unfold is_usable_at(heard, instant, now)
+  if heard.size > 0 {
+    last = heard.size - 1
+    is_usable_from_release(heard[..last], instant, now)
+    release_time_is_set_once(heard[..last], heard[last], instant)
+    prove heard[..last] + [heard[last]] == heard
+    prove every count in 0..last + 1 { heard[..last][..count] == heard[..count] }
+    prove heard[..heard.size] == heard
+    unfold is_usable_at(heard[..last], instant, now)
   }
 }

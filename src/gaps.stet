@@ -81,8 +81,9 @@ fn adds_nothing(span: Span, reached: Int, period: Span) -> Bool {
 // The instants that would have shortened a gap, counted by what went wrong with them.
 pub data Causes { incomplete: Int, no_position: Int, late: Int }
 
-// The outcomes have to be in order of time.
 pub fn causes(gap: Span, outcomes: [Outcome], max_age_ms: MaxAge) -> Causes {
+  proved require receiver.are_by_time(outcomes)
+
   begun = outcomes[..outcomes.partition_point(each => each.time() < gap.to)]
   missed = begun[begun.partition_point(each => each.time() + max_age_ms <= gap.from)..]
   Causes {

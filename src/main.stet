@@ -3,6 +3,7 @@ import cli
 import io
 import system
 import time
+import ./frame
 import ./gaps { Span }
 import ./inputs
 import ./measurement { Signal }
@@ -109,6 +110,11 @@ fn pack(measurements: cli.FileOrDash, options: Pack) -> u8 fails Failure {
 }
 
 fn decode(broadcast: [u8], options: Decode) -> u8 fails Failure {
+  claim before reports.measurement_rows(release) {
+    release.comes_from(frame.messages_in(broadcast))
+      and playback.follows(options.station, release.complete.batch.instant)
+  }
+
   print(reports.measurements_header)
   summarize(
     playback.play(broadcast, options.station, release => print(reports.measurement_rows(release)))
@@ -116,12 +122,26 @@ fn decode(broadcast: [u8], options: Decode) -> u8 fails Failure {
 }
 
 fn list_instants(broadcast: [u8], options: Decode) -> u8 fails Failure {
+  claim before reports.instants_table(outcomes) {
+    playback.are_outcomes_of(outcomes, frame.messages_in(broadcast), options.station)
+  }
+
   played = playback.play(broadcast, options.station, _ => {})
   print(reports.instants_table(played.outcomes))
   summarize(played)
 }
 
 fn show_gaps(broadcast: [u8], options: Gaps) -> u8 fails Failure {
+  // The gaps that are shown are just the times in the period at which the paver couldn't steer.
+  spec heard = frame.messages_in(broadcast)
+  claim before reports.gaps_table(shown, _, _) {
+    last gaps.find(_, judged, _) returned _ and every now: Int {
+      gaps.covers(shown, now)
+        == (judged.from <= now < judged.to
+          and not playback.could_steer(heard, options.station, now, options.max_age.ms()))
+    }
+  }
+
   max_age_ms = options.max_age.ms()
   played = playback.play(broadcast, options.station, _ => {})
   recorded = played.period(max_age_ms)
@@ -132,6 +152,13 @@ fn show_gaps(broadcast: [u8], options: Gaps) -> u8 fails Failure {
 
   if period.from >= period.to {
     fail :refused("there's no time from {times.format(period.from)} to {times.format(period.to)}")
+  }
+
+  prove every now: Int {
+    gaps.has_fresh_set(played.outcomes, now, max_age_ms)
+      == playback.could_steer(heard, options.station, now, max_age_ms)
+  } by {
+    playback.outcomes_tell_freshness(played.outcomes, heard, options.station, now, max_age_ms)
   }
 
   found = gaps.find(played.outcomes, period, max_age_ms)

@@ -112,6 +112,51 @@ pub spec fn is_extent_of(extent: Extent?, heard: [Message]) -> Bool {
     and any each in heard { each.time() == latest }
 }
 
+// Whether the paver had a complete, fresh set at `now`, going by the messages alone.
+pub spec fn could_steer(heard: [Message], followed: Station?, now: Int, max_age_ms: Int) -> Bool {
+  opaque
+  any instant: Instant {
+    follows(followed, instant)
+      and arrivals.is_usable_at(heard, instant, now)
+      and 0 <= now - instant.time < max_age_ms
+  }
+}
+
+pub proof fn outcomes_tell_freshness(
+  outcomes: [Outcome],
+  heard: [Message],
+  followed: Station?,
+  now: Int,
+  max_age_ms: Int,
+) {
+  require are_outcomes_of(outcomes, heard, followed)
+  claim gaps.has_fresh_set(outcomes, now, max_age_ms)
+    == could_steer(heard, followed, now, max_age_ms)
+
+  unfold are_outcomes_of(outcomes, heard, followed)
+  unfold could_steer(heard, followed, now, max_age_ms)
+  prove every instant: Instant {
+    arrivals.is_usable_at(heard, instant, now)
+        == (arrivals.release_time(heard, instant) is some(at) and at <= now)
+      and if arrivals.release_time(heard, instant) is some(at) {
+        instant.time <= at and arrivals.has_any_frame(heard, instant)
+      }
+  } by {
+    arrivals.is_usable_from_release(heard, instant, now)
+    arrivals.whole_has_a_frame(heard, instant)
+  }
+
+  prove every instant: Instant {
+    (any each in outcomes { each.batch.instant == instant })
+      == (outcomes.count(each => each.batch.instant == instant) > 0)
+  }
+
+  prove every instant: Instant {
+    (any each in outcomes { each.batch.instant == instant })
+      == (follows(followed, instant) and arrivals.has_any_frame(heard, instant))
+  }
+}
+
 proof fn earlier_pieces_give_earlier_messages(done: [frame.Piece], pieces: [frame.Piece]) {
   require done.is_prefix_of(pieces)
   claim frame.messages_among(done).is_prefix_of(frame.messages_among(pieces))
@@ -129,6 +174,15 @@ pub fn Playback.is_clean(self) -> Bool {
 // Returns the period that the recording speaks for. That lasts until its last instant would have
 // gone stale, since otherwise the loss of that instant wouldn't show.
 pub fn Playback.period(self, max_age_ms: MaxAge) -> Span? {
+  claim (result is none) == (@extent is none)
+  claim if result is some(span) and @extent is some(recorded) and receiver.are_by_time(@outcomes) {
+    span.from == recorded.earliest and every now in span.from..times.latest {
+      (now < span.to)
+        == (now <= recorded.latest
+          or any each in @outcomes { now - each.batch.instant.time < max_age_ms })
+    }
+  }
+
   extent = try @extent
   var end = extent.latest + 1
   if @outcomes.last() is some(last) { end = max(end, last.time() + max_age_ms) }

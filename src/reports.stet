@@ -42,6 +42,8 @@ pub fn instants_table(outcomes: [Outcome]) -> Text {
 }
 
 pub fn gaps_table(found: [Span], outcomes: [Outcome], max_age_ms: MaxAge) -> Text {
+  proved require receiver.are_by_time(outcomes)
+
   var rows = "from,to,seconds,incomplete,no_position,late\n"
   for gap in found {
     causes = gaps.causes(gap, outcomes, max_age_ms)
