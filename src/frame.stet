@@ -35,6 +35,7 @@ pub spec fn holds(bytes: [u8], sent: Message) -> Bool {
 // Whether the bytes are the frames of these messages, end to end.
 pub spec fn holds_all(bytes: [u8], sent: [Message]) -> Bool {
   decreases sent.size
+  claim if result { sent.size <= bytes.size }
 
   if sent.is_empty() { return bytes.is_empty() }
   if bytes.size < head_bytes { return false }

@@ -54,8 +54,18 @@ pub fn read_stations(text: Str) -> Map<Station, Position> {
 
 // The rows may be in any order. The result is sorted by time, and then by station.
 pub fn read_observations(text: Str, positions: Map<Station, Position>) -> List<Observation> {
+  claim if succeeds {
+    packer.are_unambiguous(result)
+      and every each in result { positions.get(each.site.station) == each.site.position }
+  }
+
   var rows = csv.named_reader(text, ','), by_instant = Map<(Time, Station), Observation>()
   while rows.next() {
+    invariant every key, each in by_instant {
+      key == (each.time, each.site.station)
+        and positions.get(each.site.station) == each.site.position
+    }
+
     row = rows.decode<MeasurementRow>()
     time = times.parse(row.time) else fail Problem.bad_time(rows.line)
     position = positions.get(row.station) else fail Problem.unknown_station(rows.line)
@@ -72,6 +82,7 @@ pub fn read_observations(text: Str, positions: Map<Station, Position>) -> List<O
   if by_instant.is_empty() { fail Problem.no_rows }
   var observations = List<Observation>()
   for (_, observation) in take by_instant.into_list() { observations.push(observation) }
+  prove packer.are_unambiguous(observations)
   observations.sort_by(each => (each.time, each.site.station))
   observations
 }

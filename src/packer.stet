@@ -13,6 +13,15 @@ pub data Settings { radio: Radio, priority: List<Signal>, announce_every: Durati
 // What one base measured at one time.
 pub data Observation { site: Site, time: Time, measurements: MeasurementSet }
 
+// Whether each station has one position, and at most one observation at any time.
+pub spec fn are_unambiguous(observations: [Observation]) -> Bool {
+  every i, a in observations {
+    every j, b in observations {
+      if i != j and a.site.station == b.site.station { a.site == b.site and a.time != b.time }
+    }
+  }
+}
+
 // Even the observation's best signal takes more frames than the radio allows.
 pub data TooLarge { site: Site, time: Time }
 
@@ -105,6 +114,27 @@ pub spec fn announces(packings: [Packing], site: Site) -> Bool {
 
 pub spec fn messages_of(packings: [Packing]) -> List<Message> {
   packings.flat_map(each => each.announcement_messages() + part_messages(each.batch, each.parts))
+}
+
+pub proof fn lists_just_the_packings(packings: [Packing]) {
+  claim every part: Part {
+    messages_of(packings).has(:part(part)) == any each in packings {
+      each.batch == part.slot.batch and each.parts[part.slot.index] == part.measurements
+    }
+  }
+
+  claim every announcement: Announcement {
+    messages_of(packings).has(:announcement(announcement))
+      == any each in packings { each.announcement == announcement }
+  }
+
+  prove every each in packings {
+    every part: Part {
+      if each.batch == part.slot.batch and each.parts[part.slot.index] == part.measurements {
+        part_messages(each.batch, each.parts)[part.slot.index] == :part(part)
+      }
+    }
+  }
 }
 
 spec fn Packing.announcement_messages(self) -> List<Message> {
