@@ -27,6 +27,15 @@ test "a frame of another station, position, time or packing doesn't fill a hole"
   expect assembler.add(ours[1]) is not none
 }
 
+test "a frame of other readings doesn't fill a hole, wherever they differ" {
+  var changed = sky(3, 1)
+  changed[each(0..3)].reading.strength += 1
+  ours = parts_of(observed(site_at(1, 10), 0, sky(3, 1)))
+  theirs = parts_of(observed(site_at(1, 10), 0, changed))
+  var assembler = Assembler.new()
+  for part in [ours[0], theirs[1], ours[2]] { expect assembler.add(part) is none }
+}
+
 test "an instant that was packed twice is listed once, until either packing is whole" {
   observation = observed(site_at(1, 10), 0, sky(4, 1))
   (small, large) = (parts_of(observation, 50), parts_of(observation, 61))

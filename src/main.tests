@@ -1,4 +1,5 @@
 // These tests run the real main on a simulated machine.
+import random
 import server/scenarios {
   CommandResult, check_all_or_nothing, read_file, read_file_bytes, run_command, start_command,
   write_file,
@@ -113,6 +114,18 @@ test "one damaged frame withholds its whole instant, and no other" with scenario
       "2027-01-07T08:00:00.000Z,17,2,2,released,2027-01-07T08:00:00.000Z",
       "2027-01-07T08:00:01.000Z,17,1,2,incomplete,",
     ]
+  })
+}
+
+test "damage is reported even if it cost no instant" with scenarios {
+  with_tool(() => {
+    broadcast = concat(["?", packed_example(), "??"])
+    expect run_command("decode -", input: broadcast) == CommandResult {
+      exit_code: 1,
+      stdout: decoded_example(),
+      stderr: "skipped 1 damaged byte at offset 0\n"
+        + "skipped 2 damaged bytes at offset {broadcast.size - 2}\nreleased 6 of 6 instants\n",
+    }
   })
 }
 
@@ -239,5 +252,152 @@ test "a table that's ambiguous or empty is refused with its line" with scenarios
     write_file("stations", "station,x,y,z\n17,0,0,0\n17,0,0,1\n")
     expect run_command(command, input: "{header}{row}")
       == refusal("stations: line 3: this station already has a position")
+  })
+}
+
+// ## The commands against a plain model
+
+// Two of the bases share a number, as one that was moved does.
+const model_bases = [(1, 10), (1, 20), (2, 30)]
+
+// A frame on the air: a base's position, or a half of one of its instants.
+data Arrival { base: Int, time: Int, half: Int?, bytes: List<u8> }
+
+data ModelInstant { base: Int, time: Int, frames_heard: Int, released_by: Int? }
+
+fn stamp(ms: Int) -> Text { "1970-01-01T00:00:00.{ms.zero_pad(3)}Z" }
+
+// The two that share a number measure at different times, so their rows have only one order.
+fn times_of(base: Int) -> List<Int> { [10, 14, 18].map(time => time + base % 2) }
+
+fn rows_of(base: Int, time: Int) -> Text {
+  (number, x) = model_bases[base]
+  [1 + base, 40 + time]
+    .map(
+      satellite => "{stamp(time)},{number},{satellite},{time},{satellite}.000,-{x}.000,{time},{x}.0000,0.0000,0.0000\n"
+    )
+    .join("")
+}
+
+fn frames_of(base: Int) -> List<Arrival> {
+  (number, x) = model_bases[base]
+  write_file("stations", "station,x,y,z\n{number},{x},0,0\n")
+  write_file(
+    "in",
+    reports.measurements_header + times_of(base).map(time => rows_of(base, time)).join(""),
+  )
+  expect run_command("pack in -s stations -o out --frame-bytes 50 --announce-every 8ms").exit_code
+    == 0
+
+  var rest = read_file_bytes("out") else panic("pack succeeded")
+  var frames = List<Arrival>()
+  for at, time in times_of(base) {
+    halves: List<Int?> = if at == 1 { [0, 1] } else { [none, 0, 1] }
+    for half in halves {
+      size = if half is none { 31 } else { 50 }
+      frames.push(Arrival { base, time, half, bytes: rest[..size] })
+      rest.remove_range(0, size)
+    }
+  }
+
+  expect rest.is_empty()
+  frames
+}
+
+fn model_instants(heard: [Arrival], followed: Int?) -> List<ModelInstant> {
+  var instants = List<ModelInstant>()
+  for base, (number, _) in model_bases {
+    for time in times_of(base) {
+      position = heard.find_where(each => each.base == base and each.half is none)
+      halves = [0, 1].filter_map(
+        half => heard.find_where(
+          each => each.base == base and each.time == time and each.half == half
+        )
+      )
+      if halves.is_empty() or (followed is some(chosen) and chosen != number) { continue }
+
+      released_by = if halves is [a, b] { position.map(at => max(at, max(a, b))) } else { none }
+      instants.push(ModelInstant { base, time, frames_heard: halves.size, released_by })
+    }
+  }
+
+  instants.sorted_by(each => each.time)
+}
+
+fn ModelInstant.released_at(self, heard: [Arrival]) -> Int? {
+  heard[..=try @released_by].map(each => each.time).max()
+}
+
+fn ModelInstant.status(self) -> Str {
+  if @frames_heard < 2 {
+    "incomplete"
+  } else if @released_by is none {
+    "no_position"
+  } else {
+    "released"
+  }
+}
+
+// Judges each millisecond by itself.
+fn model_gaps(heard: [Arrival], instants: [ModelInstant], max_age: Int) -> List<Text> {
+  var runs = List<List<Int>>()
+  for now in 0..40 {
+    is_recorded = heard.any(each => each.time <= now)
+      and (heard.any(each => each.time >= now) or instants.any(each => now - each.time < max_age))
+    can_steer = instants.any(
+      each => each.released_at(heard) is some(at) and at <= now and now - each.time < max_age
+    )
+    if can_steer or not is_recorded { continue }
+    if not runs.any(run => run.has(now - 1)) { runs.push([]) }
+    runs[runs.size - 1].push(now)
+  }
+
+  runs.map(run => {
+    missed = instants.filter(each => run.any(now => 0 <= now - each.time < max_age))
+    counts = ["incomplete", "no_position", "released"].map(
+      status => "{missed.count(each => each.status() == status)}"
+    )
+    "{stamp(run[0])},{stamp(run[0] + run.size)},0.{run.size.zero_pad(3)},{counts.join(",")}"
+  })
+}
+
+fn rows_printed(run: CommandResult) -> List<Text> { run.stdout.lines()[1..].map(row => "{row}") }
+
+test "three bases on one bad link are decoded as a plain model says" (seed: u64) with scenarios {
+  with_tool(() => {
+    // Frames are lost, repeated and delayed.
+    var rng = random.new(seed), arrivals = List<(Int, Arrival)>()
+    for sent in [0, 1, 2].flat_map(frames_of) {
+      for _ in 0..[0, 1, 1, 2][rng.below(4)] { arrivals.push((sent.time + rng.below(6), sent)) }
+    }
+
+    heard = arrivals.sorted_by(each => each.0).map(each => each.1)
+    write_file("heard", heard.flat_map(each => each.bytes))
+    followed: Int? = if rng.below(2) == 0 { none } else { 1 + rng.below(2) }
+    options = if followed is some(number) { "heard --station {number}" } else { "heard" }
+    instants = model_instants(heard, followed)
+    released = instants
+      .filter(each => each.released_by is not none)
+      .sorted_by(each => each.released_by else 0)
+    exit_code = if released.size == instants.size and released.size > 0 { 0 } else { 1 }
+
+    decoded = run_command("decode {options}")
+    expect decoded.stdout
+      == reports.measurements_header + released.map(each => rows_of(each.base, each.time)).join("")
+    expect decoded.exit_code == exit_code
+
+    listed = run_command("instants {options}")
+    expect rows_printed(listed) == instants.map(each => {
+      released_at = each.released_at(heard).map(stamp) else ""
+      "{stamp(each.time)},{model_bases[each.base].0},{each.frames_heard},2,{each.status()},{released_at}"
+    })
+
+    expect listed.exit_code == exit_code
+
+    max_age = 1 + rng.below(9)
+    expected = model_gaps(heard, instants, max_age)
+    shown = run_command("gaps {options} --max-age {max_age}ms")
+    expect rows_printed(shown) == expected
+    expect shown.exit_code == if expected.is_empty() { 0 } else { 1 }
   })
 }

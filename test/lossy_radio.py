@@ -85,6 +85,14 @@ for frame in frames:
     if frame[3] == 2:
         parts[number(frame[6:12]) // 1000].append(frame)
 
+# Each part's header is as FORMAT.md says.
+fingerprint = zlib.crc32(announcement[12:27])
+for sent in parts.values():
+    tag = zlib.crc32(b"".join(frame[22:-4] for frame in sent))
+    for index, frame in enumerate(sent):
+        header = number(frame[4:6]), number(frame[12:16]), number(frame[16:20]), frame[20], frame[21]
+        assert header == (17, fingerprint, tag, len(sent), index)
+
 # The link loses, damages and repeats frames, and shuffles those of each instant.
 heard, spoiled = [announcement], set()
 for second in range(SECONDS):
