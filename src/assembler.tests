@@ -45,3 +45,11 @@ test "an instant that was packed twice is listed once, until either packing is w
   expect assembler.add(large[1]) is not none
   expect assembler.incomplete().is_empty()
 }
+
+test "of two unfinished packings, the one that lacks fewer frames is listed" {
+  observation = observed(site_at(1, 10), 0, sky(6, 1))
+  (small, large) = (parts_of(observation, 50), parts_of(observation, 61))
+  var assembler = Assembler.new()
+  for part in [large[0]] + small[..5] { expect assembler.add(part) is none }
+  expect assembler.incomplete() == [Incomplete { batch: small[0].slot.batch, frames_heard: 5 }]
+}
