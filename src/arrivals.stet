@@ -73,16 +73,6 @@ pub proof fn only_a_part_completes(heard: [Message], next: Message, instant: Ins
       or (next is :part(part)
         and part.slot.batch.instant == instant
         and is_whole(heard + [next], part.slot.batch)))
-
-  prove every batch: Batch {
-    if is_whole(heard, batch) { is_whole(heard + [next], batch) }
-  }
-
-  prove every batch: Batch {
-    if is_whole(heard + [next], batch) {
-      is_whole(heard, batch) or (next is :part(part) and part.slot.batch == batch)
-    }
-  }
 }
 
 pub proof fn release_time_is_set_once(heard: [Message], next: Message, instant: Instant) {
@@ -95,19 +85,10 @@ pub proof fn release_time_is_set_once(heard: [Message], next: Message, instant: 
   }
 
   only_a_part_completes(heard, next, instant)
-  prove (heard + [next])[..heard.size] == heard
 }
 
 pub proof fn whole_has_a_frame(heard: [Message], instant: Instant) {
   claim if has_all_frames(heard, instant) { has_any_frame(heard, instant) }
-
-  prove every batch: Batch {
-    if is_whole(heard, batch) {
-      any each in heard {
-        each is :part(part) and part.slot == Slot { batch, index: 0 }
-      }
-    }
-  }
 }
 
 pub proof fn release_time_lasts(earlier: [Message], heard: [Message], instant: Instant) {
@@ -119,7 +100,6 @@ pub proof fn release_time_lasts(earlier: [Message], heard: [Message], instant: I
     last = heard.size - 1
     release_time_lasts(earlier, heard[..last], instant)
     release_time_is_set_once(heard[..last], heard[last], instant)
-    prove heard[..last] + [heard[last]] == heard
   }
 }
 
@@ -129,15 +109,9 @@ pub proof fn is_usable_from_release(heard: [Message], instant: Instant, now: Int
     == (release_time(heard, instant) is some(at) and at <= now)
   claim if release_time(heard, instant) is some(at) { instant.time <= at <= clock_after(heard) }
 
-  whole_has_a_frame(heard, instant)
-  unfold is_usable_at(heard, instant, now)
   if heard.size > 0 {
     last = heard.size - 1
     is_usable_from_release(heard[..last], instant, now)
-    release_time_is_set_once(heard[..last], heard[last], instant)
     prove heard[..last] + [heard[last]] == heard
-    prove every count in 0..last + 1 { heard[..last][..count] == heard[..count] }
-    prove heard[..heard.size] == heard
-    unfold is_usable_at(heard[..last], instant, now)
   }
 }

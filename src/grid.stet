@@ -99,7 +99,6 @@ pub proof fn fewer_take_no_more_room(fewer: [Measurement], more: [Measurement]) 
     signal => fewer.map(each => each.cell.signal).has(signal),
     signal => more.map(each => each.cell.signal).has(signal),
   )
-  prove candidate_cells(fewer).size <= candidate_cells(more).size
 }
 
 pub proof fn size_of_one(measurements: [Measurement]) {

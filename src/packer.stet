@@ -61,7 +61,6 @@ pub fn pack(observations: [Observation], settings: Settings) -> Broadcast fails 
   var broadcast = Broadcast {}, announced_at = Map<Site, Time>()
   for at, Observation { site, time, measurements } in observations {
     invariant are_packings_of(broadcast.packings, observations[..at], settings)
-    invariant frame.holds_all(broadcast.bytes, messages_of(broadcast.packings))
     invariant every known, _ in announced_at { announces(broadcast.packings, known) }
 
     parts = plan.fit(measurements.items, settings.radio, settings.priority)

@@ -133,8 +133,6 @@ pub proof fn outcomes_tell_freshness(
   claim gaps.has_fresh_set(outcomes, now, max_age_ms)
     == could_steer(heard, followed, now, max_age_ms)
 
-  unfold are_outcomes_of(outcomes, heard, followed)
-  unfold could_steer(heard, followed, now, max_age_ms)
   prove every instant: Instant {
     arrivals.is_usable_at(heard, instant, now)
         == (arrivals.release_time(heard, instant) is some(at) and at <= now)
@@ -145,23 +143,11 @@ pub proof fn outcomes_tell_freshness(
     arrivals.is_usable_from_release(heard, instant, now)
     arrivals.whole_has_a_frame(heard, instant)
   }
-
-  prove every instant: Instant {
-    (any each in outcomes { each.batch.instant == instant })
-      == (outcomes.count(each => each.batch.instant == instant) > 0)
-  }
-
-  prove every instant: Instant {
-    (any each in outcomes { each.batch.instant == instant })
-      == (follows(followed, instant) and arrivals.has_any_frame(heard, instant))
-  }
 }
 
 proof fn earlier_pieces_give_earlier_messages(done: [frame.Piece], pieces: [frame.Piece]) {
   require done.is_prefix_of(pieces)
   claim frame.messages_among(done).is_prefix_of(frame.messages_among(pieces))
-
-  prove pieces == done + pieces[done.size..]
 }
 
 // Whether there were instants, and all of them came through with no damage.

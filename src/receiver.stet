@@ -64,7 +64,6 @@ pub proof fn still_comes_from(release: Release, earlier: [Message], heard: [Mess
   claim release.comes_from(heard)
 
   arrivals.release_time_lasts(earlier, heard, release.complete.batch.instant)
-  prove every each in earlier { heard.has(each) }
 }
 
 pub fn Receiver.new() -> Receiver {
@@ -160,7 +159,6 @@ fn Receiver.unplaced(self) -> List<Outcome> {
 
   var outcomes = List<Outcome>()
   for _base, held in @awaiting_position {
-    invariant every each in outcomes { each.status == status_after(@heard, each.batch.instant) }
     invariant every instant: Instant {
       outcomes.count(each => each.batch.instant == instant) == once_if(
         @assembler.completed.has(instant)
@@ -169,11 +167,6 @@ fn Receiver.unplaced(self) -> List<Outcome> {
       )
     }
 
-    prove every each in held {
-      held.count(other => other.batch.instant == each.batch.instant) >= 1
-    }
-
-    prove every each in held { status_after(@heard, each.batch.instant) == :no_position }
     added = held.map(complete => outcome_of(complete, :no_position))
     prove every instant: Instant {
       added.count(each => each.batch.instant == instant)
@@ -197,13 +190,7 @@ fn Receiver.incomplete(self) -> List<Outcome> {
       == once_if(arrivals.has_any_frame(@heard, instant) and not @assembler.completed.has(instant))
   }
 
-  lacking = @assembler.incomplete()
-  prove every each in lacking {
-    lacking.count(other => other.batch.instant == each.batch.instant) >= 1
-  }
-
-  prove every each in lacking { status_after(@heard, each.batch.instant) == :incomplete }
-  lacking.map(each => Outcome {
+  @assembler.incomplete().map(each => Outcome {
     batch: each.batch,
     frames_heard: each.frames_heard,
     status: :incomplete,
@@ -254,7 +241,6 @@ fn assemble(edit parts: Assembler, heard: Message, earlier: ProofOnly<List<Messa
     parts.heard.has(part) == (earlier + [heard]).has(:part(part))
   }
 
-  prove if complete is some(whole) { arrivals.is_whole(earlier + [heard], whole.batch) }
   prove if heard is :part(part) and arrivals.is_whole(earlier + [heard], part.slot.batch) {
     parts.completed.has(part.slot.batch.instant)
   }

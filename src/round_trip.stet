@@ -69,7 +69,6 @@ proof fn is_usable_once_sent(packings: [Packing], at: Size, site: station.Site) 
   }
 
   prove arrivals.is_whole(sent, batch)
-  prove arrivals.knows_position(sent, batch.instant.base)
 }
 
 proof fn release_was_packed(

@@ -29,6 +29,7 @@ pub proof fn finds_intact_frame(broadcast: [u8], start: Size, end: Size, sent: M
   require not is_inside_a_frame(broadcast, start)
   claim pieces_in(broadcast).has(:good(sent))
 
+  // The frame is good, and the scan can't step over its start.
   intact_frame_decodes(broadcast, start, end, sent)
   finds_frame_from(broadcast, 0, start, sent)
 }
@@ -47,17 +48,9 @@ pub proof fn holds_one_more(bytes: [u8], sent: [Message], added: [u8], next: Mes
   decreases sent.size
   claim holds_all(bytes + added, sent + [next])
 
-  if sent.is_empty() {
-    unfold holds(added, next)
-    prove added[1..head_bytes] == big_endian_bytes(added.size - overhead_bytes, 2)
-    prove holds_all(added, [next])
-  } else {
+  if not sent.is_empty() {
     end = overhead_bytes + big_endian(bytes[1..head_bytes])
     holds_one_more(bytes[end..], sent[1..], added, next)
-    prove (bytes + added)[1..head_bytes] == bytes[1..head_bytes]
-    prove (bytes + added)[..end] == bytes[..end]
-    prove (bytes + added)[end..] == bytes[end..] + added
-    prove (sent + [next])[1..] == sent[1..] + [next]
   }
 }
 
@@ -79,8 +72,6 @@ proof fn intact_frame_decodes(broadcast: [u8], start: Size, end: Size, sent: Mes
   claim frame_at(broadcast, start) is some(found)
     and found.message == sent
     and found.size == end - start
-
-  unfold holds(broadcast[start..end], sent)
 }
 
 proof fn comes_from_a_frame(broadcast: [u8], at: Size, heard: Message) {
@@ -125,8 +116,6 @@ proof fn scans_back_from(broadcast: [u8], at: Size, sent: [Message]) {
 
   if not sent.is_empty() {
     size = overhead_bytes + big_endian(broadcast[at..][1..head_bytes])
-    prove broadcast[at..][..size] == broadcast[at..at + size]
-    prove broadcast[at..][size..] == broadcast[at + size..]
     intact_frame_decodes(broadcast, at, at + size, sent[0])
     scans_back_from(broadcast, at + size, sent[1..])
   }

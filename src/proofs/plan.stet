@@ -24,12 +24,9 @@ proof fn filling_stays_ahead(
 
   if frames < cut.size {
     earlier = cut[..frames].flat_map(part => part)
-    prove cut[..frames + 1].flat_map(part => part) == earlier + cut[frames]
     prove cut == cut[..frames + 1] + cut[frames + 1..]
-    flat_map_join(cut[..frames + 1], cut[frames + 1..], part => part)
     if earlier.size + cut[frames].size > at + count {
       longer = measurements[at..][..count + 1]
-      prove every i in 0..longer.size { longer[i] == cut[frames][at - earlier.size + i] }
       grid.fewer_take_no_more_room(longer, cut[frames])
     }
   }
