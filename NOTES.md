@@ -5,6 +5,7 @@
 - **When did a frame arrive?** A saved broadcast has an order but no arrival times. A frame is taken to arrive at the latest time that it or any frame before it carries. So a steady radio delay can't be seen, and one base with its clock far ahead makes all that follows count as late.
 - **What if even the best signal doesn't fit?** `pack` refuses the whole input. It drops no satellites and skips no instants.
 - **Is a base that was moved, but kept its number, a different base station?** Yes. Its measurements wait for its new position.
+- **Must rules 2, 3 and 7 hold against made-up input?** No, only against accidents. Frames, packings and positions under one station number are checked by CRC-32s, which can be matched on purpose. And readings that were chosen to spell a whole frame are taken for one, if the frame around them is damaged. Ruling those out would take a new format.
 - **Which base does the paver follow, if it hears several?** Any of them, unless `--station` names one.
 
 ## Rules that must always hold
@@ -22,7 +23,8 @@
 - Frames are filled in order of satellite and then signal, and "doesn't fit" means in that order.
 - A station's position is announced before its first instant, and before the first that's `--announce-every` later. An announcement is a 31-byte frame of its own, which `--max-frames` doesn't count.
 - A station has one position in a run of `pack`. For a base that moved, pack each setup and join the files.
-- A frame can't carry a leap second, such as 23:59:60, so `pack` refuses one. `--from` and `--to` take it as the second after.
+- `--from` and `--to` take a leap second, such as 23:59:60, as the second after it.
+- A frame that lost its last bytes still counts as good if the next frame begins with the same ones, and so does that next frame.
 - `pack` refuses a table with no rows, a repeated station or cell, and an output that's one of its named inputs. A refusal leaves the output as it was.
 - Frames may arrive in any order, and repeats are ignored. If an instant was packed in two ways, the first to be whole is used.
 - `decode` prints instants in the order of their release, even those that were stale by then. `instants` lists them by time, and can't list one of which no frame arrived.

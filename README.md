@@ -54,35 +54,67 @@ columns are ignored. A value that a frame can't carry exactly is refused, and ne
 |-|-|-|
 | both | `station` | 0 to 65535 |
 | stations | `x`, `y`, `z` | Earth-centered meters, to 4 places |
-| measurements | `time` | An RFC 3339 timestamp, in whole milliseconds from 1970 on |
+| measurements | `time` | An RFC 3339 timestamp, in whole milliseconds from 1970 on, outside a leap second |
 | | `satellite`, `signal` | 1 to 64, and 1 to 32 |
 | | `range`, `phase` | Meters and cycles, to 3 places |
 | | `strength` | Whole dB-Hz, 0 to 255 |
 
 Input is held in memory. A day of 100 measurements a second packs in about 8 seconds and 1 GB, and
-decodes in under 2 seconds and 130 MB.
+decodes in under 2 seconds and about 200 MB.
 
 ## What's proved
 
+The proofs run from the measurements, once they've been read, to a broadcast's bytes, and from any
+bytes to the instants and gaps that are handed to the tables.
+
+**Packing**
+- Each instant's frames carry its chosen measurements under its own base and time, with the right
+  count and indexes. That base's position has been announced before them.
+- Frames keep to `--frame-bytes` and `--max-frames`.
+- The measurements chosen are all of those above some priority, once each. No signal is dropped, and
+  no instant refused as too large, if any way of cutting the ordered measurements into frames would
+  have carried that signal and the better ones.
+
+**Decoding**
 - A frame decodes to exactly what was encoded, so each value keeps its satellite, signal, station
   and time.
-- An instant becomes complete exactly when all its frames have arrived, only once, and with just
-  the measurements in those frames.
+- A frame is used only if its size and checksum are right, and each byte that's in no good frame is
+  listed as damage. An intact frame is found whatever surrounds it, unless it starts inside
+  something else that passes as a frame.
+- An instant is released exactly once, as soon as all its frames and its base's position have
+  arrived, with just the measurements in those frames. `--station` leaves out only other stations'.
 - A released instant's position was announced under its own station's number, and has the
-  fingerprint that its frames carry. That's a CRC-32, so two positions announced under the *same*
-  number have about one chance in four billion of being taken for each other.
-- An instant's frames keep to `--frame-bytes` and `--max-frames`.
-- The measurements chosen for sending are all of those above some priority, once each. So no signal
-  is dropped while a lower one is kept.
-- Given when each instant was released, the gaps are exactly the times with no fresh one.
+  fingerprint that its frames carry.
+- Each instant of which any frame arrived is listed once, in order of time, with the right status
+  and time of release.
+- Within the period that's judged, the gaps are exactly the times at which the frames that had
+  arrived gave no complete, fresh set.
+
+**Both together** (src/round_trip.stet)
+- If nothing is lost, every instant is released and no damage is listed.
+- However the frames of one run of `pack` are lost, repeated or reordered, a released instant has
+  all that was chosen for it and nothing else, with its own time and exactly its own base's position.
+
+### Where the proofs stop
+
+- They don't show that damage always spoils a checksum. That's a CRC-32, which catches accidents and
+  not forgery.
+- Where several runs of `pack` share a link, two positions under the *same* station number are told
+  apart by a CRC-32, and so are two packings of one instant. Each pair has about one chance in four
+  billion of being mixed up.
+- They take a frame's time of arrival to be what [NOTES.md](NOTES.md) says it is.
+- Most are about calls that return. Only the choice of signals and the search for the next frame are
+  proved to end without a panic, given enough memory.
 
 ## What's only tested
 
-- That no more signals are dropped than need be, against a model that tries every way to cut the
-  ordered measurements into frames.
-- That damaged frames are reported and skipped, and the good ones around them found. The checksum
-  catches accidents, and not forgery.
-- That a complete instant is released as soon as its position is known, and the time given for that.
-- Reading and printing the tables, the period that `gaps` covers, the counts of causes, and the code
-  that joins the proved steps. One script sends an hour through a lossy link, and checks the frames
-  with a separate decoder.
+- Reading the tables and the options, passing them on, and saving the broadcast.
+- Printing the tables, which includes passing each release to the code that prints it, and the
+  summaries and exit codes. The three tables are compared with a plain model's, for three bases on
+  a link that loses, repeats and delays frames.
+- The counts of frames heard, of a gap's causes and of dropped signals, how often a position is
+  announced, and which period `gaps` is given to judge.
+- That any flipped bit or cut in a sample frame is caught, and that two packings of an instant get
+  different tags.
+- That the bytes are laid out as FORMAT.md says. One script sends an hour through a lossy link, and
+  checks the frames with a separate decoder.
