@@ -27,6 +27,6 @@
 - A frame that lost its last bytes still counts as good if the next frame begins with the same ones, and so does that next frame.
 - `pack` refuses a table with no rows, a repeated station or cell, and an output that's one of its named inputs. A refusal leaves the output as it was.
 - Frames may arrive in any order, and repeats are ignored. If an instant was packed in two ways, the first to be whole is used.
-- `decode` prints instants in the order of their release, even those that were stale by then. `instants` lists them by time, and can't list one of which no frame arrived.
+- `decode` prints instants in the order of their release, even those that were stale by then. Those that waited for the same announcement come in the order that they became complete. `instants` lists them by time, and can't list one of which no frame arrived.
 - A set is usable from its release until its age reaches `--max-age`. Age counts from when it was measured.
 - By default `gaps` covers the time from the earliest frame until the last instant would have gone stale, or through the latest frame if that's later. With no good frames, it needs `--from` and `--to`.

@@ -263,7 +263,14 @@ const model_bases = [(1, 10), (1, 20), (2, 30)]
 // A frame on the air: a base's position, or a half of one of its instants.
 data Arrival { base: Int, time: Int, half: Int?, bytes: List<u8> }
 
-data ModelInstant { base: Int, time: Int, frames_heard: Int, released_by: Int? }
+// Its last two fields are positions among the arrivals.
+data ModelInstant {
+  base: Int,
+  time: Int,
+  frames_heard: Int,
+  last_new_frame: Int,
+  released_by: Int?,
+}
 
 fn stamp(ms: Int) -> Text { "1970-01-01T00:00:00.{ms.zero_pad(3)}Z" }
 
@@ -316,8 +323,20 @@ fn model_instants(heard: [Arrival], followed: Int?) -> List<ModelInstant> {
       )
       if halves.is_empty() or (followed is some(chosen) and chosen != number) { continue }
 
-      released_by = if halves is [a, b] { position.map(at => max(at, max(a, b))) } else { none }
-      instants.push(ModelInstant { base, time, frames_heard: halves.size, released_by })
+      last_new_frame = halves.max() else panic("one was heard")
+      released_by = if halves.size == 2 {
+        position.map(at => max(at, last_new_frame))
+      } else {
+        none
+      }
+
+      instants.push(ModelInstant {
+        base,
+        time,
+        frames_heard: halves.size,
+        last_new_frame,
+        released_by,
+      })
     }
   }
 
@@ -378,7 +397,7 @@ test "three bases on one bad link are decoded as a plain model says" (seed: u64)
     instants = model_instants(heard, followed)
     released = instants
       .filter(each => each.released_by is not none)
-      .sorted_by(each => each.released_by else 0)
+      .sorted_by(each => (each.released_by else 0, each.last_new_frame))
     exit_code = if released.size == instants.size and released.size > 0 { 0 } else { 1 }
 
     decoded = run_command("decode {options}")

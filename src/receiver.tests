@@ -22,6 +22,14 @@ test "measurements wait for their own base's position" {
   expect receiver.outcomes().map(each => each.status) == [:released(2000)]
 }
 
+test "a late position releases its instants in the order that they became complete" {
+  site = site_at(1, 10)
+  var receiver = Receiver.new()
+  for time in [18, 14] { expect receiver.hear(whole_instant(site, time)).is_empty() }
+  releases = receiver.hear(announcing(site, 18))
+  expect releases.map(each => each.complete.batch.instant.time) == [18, 14]
+}
+
 type Three = Int where 0 <= it < 3
 type Two = Int where 0 <= it < 2
 
