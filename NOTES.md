@@ -25,7 +25,7 @@
 - A station has one position in a run of `pack`. For a base that moved, pack each setup and join the files.
 - `--from` and `--to` take a leap second, such as 23:59:60, as the second after it.
 - A frame that lost its last bytes still counts as good if the next frame begins with the same ones, and so does that next frame.
-- `pack` refuses a table with no rows, a repeated station or cell, and an output that's one of its named inputs. A refusal leaves the output as it was.
+- `pack` refuses a table with no rows, a repeated station or cell, and an output file that's one of its inputs, whether that's named or given by `<`. It can't tell what's behind a pipe or `-o -`. A refusal leaves the output as it was.
 - Frames may arrive in any order, and repeats are ignored. If an instant was packed in two ways, the first to be whole is used.
 - `decode` prints instants in the order of their release, even those that were stale by then. Those that waited for the same announcement come in the order that they became complete. `instants` lists them by time, and can't list one of which no frame arrived.
 - A set is usable from its release until its age reaches `--max-age`. Age counts from when it was measured.

@@ -188,10 +188,22 @@ fn print(text: Str) fails Failure {
 }
 
 fn refuse_overwrite(input: Path?, output: Path?) fails Failure {
-  if input is some(from) and output is some(to) {
-    is_same = io.is_same_file(from, to) catch e { fail :refused("{e}") }
-    if is_same { fail :refused("--out is one of the inputs") }
+  path = output else return
+  replaced = io.stat(path) catch e { fail :refused("{e}") }
+  if replaced is some(target)
+      and stat_input(input) is some(source)
+      and source.is_same_file(target) {
+    fail :refused("--out is one of the inputs")
   }
+}
+
+// With no path, it describes the file that standard input is redirected from, if there is one.
+fn stat_input(input: Path?) -> io.Stat? fails Failure {
+  if input is some(path) {
+    return io.stat(path) catch e { fail :refused("{e}") }
+  }
+
+  if Stdin.stat_file() is :ok(file) { file } else { none }
 }
 
 fn read_bytes(path: Path?) -> List<u8> fails Failure {
