@@ -1,8 +1,8 @@
 // These tests run the real main on a simulated machine.
 import random
 import server/scenarios {
-  CommandResult, check_all_or_nothing, read_file, read_file_bytes, run_command, start_command,
-  write_file,
+  CommandResult, check_all_or_nothing, main_host, read_file, read_file_bytes, run_command,
+  start_command, write_file,
 }
 
 const stations_table: [u8] = embed "../examples/stations.csv"
@@ -67,6 +67,14 @@ test "a refused pack leaves the output as it was" with scenarios {
 test "pack exits with 3 if it can't save" with scenarios {
   with_tool(() => {
     expect run_command("pack in -s stations -o nowhere/out").exit_code == 3
+  })
+}
+
+test "an output that can't even be looked at is one that can't be saved" with scenarios {
+  with_tool(() => {
+    main_host().edit_disk(disk => disk.denied.push("out"))
+    expect run_command("pack in -s stations -o out")
+      == CommandResult { exit_code: 3, stderr: "paver: can't write: \"out\": access is denied\n" }
   })
 }
 
