@@ -78,6 +78,19 @@ test "an output that can't even be looked at is one that can't be saved" with sc
   })
 }
 
+test "whatever is wrong with a file, it's 2 for an input and 3 for the output" with scenarios {
+  path = each("denied", "nowhere/file", "in/file", ".", "file/", "long".repeat(100))
+  with_tool(() => {
+    main_host().edit_disk(disk => disk.denied.push("denied"))
+    expect run_command("pack in -s stations -o {path}").exit_code == 3
+
+    write_file("out", "old")
+    for command in ["pack -s stations -o out", "pack in -o out -s", "decode", "instants", "gaps"] {
+      expect run_command("{command} {path}").exit_code == 2
+    }
+  })
+}
+
 test "whatever fails, the broadcast is saved whole or not at all" with scenarios {
   with_tool(() => check_all_or_nothing("pack in -s stations -o out"))
 }
