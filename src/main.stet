@@ -189,7 +189,7 @@ fn print(text: Str) fails Failure {
 
 fn refuse_overwrite(input: Path?, output: Path?) fails Failure {
   path = output else return
-  replaced = io.stat(path) catch e { fail :refused("{e}") }
+  replaced = io.stat(path) catch e { fail :output_lost("{e}") }
   if replaced is some(target)
       and stat_input(input) is some(source)
       and source.is_same_file(target) {
