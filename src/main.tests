@@ -237,6 +237,15 @@ test "gaps refuses a period that it can't judge" with scenarios {
   })
 }
 
+test "gaps doesn't move a leap second past a gap" with scenarios {
+  with_tool(() => {
+    write_file("in", "{reports.measurements_header}2017-01-01T00:00:00.9Z,17,1,1,0,0,0,,,")
+    _ = packed_example()
+    expect run_command("gaps out --from 2017-01-01T00:00:00Z").exit_code == 1
+    expect run_command("gaps out --from 2016-12-31T23:59:60.9Z").exit_code == 2
+  })
+}
+
 test "a satellite or a signal that's out of range is refused with its range" with scenarios {
   header = "time,station,satellite,signal,range,phase,strength\n"
   with_tool(() => {
