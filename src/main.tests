@@ -246,6 +246,23 @@ test "gaps doesn't move a leap second past a gap" with scenarios {
   })
 }
 
+test "a time means the same in an option as in a table, or both refuse it" with scenarios {
+  second = each("2016-12-31T23:59:59", "2016-12-31 23:59:60", "1969-12-31T23:59:59")
+  text = second + each("", ".5", ".0005", ".5000000000", ".0000000005") + each("Z", "-01:00", "")
+  with_tool(() => {
+    write_file("in", "{reports.measurements_header}{text},17,1,1,0,0,0,,,")
+    from = run_command("gaps - --from '{text}' --to 9999-01-01T00:00:00Z")
+    to = run_command("gaps - --from 1970-01-01T00:00:00Z --to '{text}'")
+    if run_command("pack in -s stations -o out").exit_code == 0 {
+      packed = rows_printed(run_command("decode out"))[0].split(',').first()
+      expect rows_printed(from)[0].split(',').get(0) == packed
+      expect rows_printed(to)[0].split(',').get(1) == packed
+    } else {
+      expect from.exit_code == 2 and to.exit_code == 2
+    }
+  })
+}
+
 test "a satellite or a signal that's out of range is refused with its range" with scenarios {
   header = "time,station,satellite,signal,range,phase,strength\n"
   with_tool(() => {
