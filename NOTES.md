@@ -23,7 +23,7 @@
 - Frames are filled in order of satellite and then signal, and "doesn't fit" means in that order.
 - A station's position is announced before its first instant, and before the first that's `--announce-every` later. An announcement is a 31-byte frame of its own, which `--max-frames` doesn't count.
 - A station has one position in a run of `pack`. For a base that moved, pack each setup and join the files.
-- `--from` and `--to` take a leap second, such as 23:59:60, as the second after it.
+- `--from` and `--to` take just the times that the measurements' table does, so they refuse a leap second.
 - A frame that lost its last bytes still counts as good if the next frame begins with the same ones, and so does that next frame.
 - `pack` refuses a table with no rows, a repeated station or cell, and an output file that's one of its inputs, whether that's named or given by `<`. It can't tell what's behind a pipe or `-o -`. A refusal leaves the output as it was.
 - Frames may arrive in any order, and repeats are ignored. If an instant was packed in two ways, the first to be whole is used.

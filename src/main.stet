@@ -2,7 +2,6 @@
 import cli
 import io
 import system
-import time
 import ./frame
 import ./gaps { Span }
 import ./inputs
@@ -38,8 +37,8 @@ data Decode {
 data Gaps {
   station: Station?,       // follow only this base station
   max_age: Interval = 2s,  // the age at which a set goes stale
-  from: time.Timestamp?,   // when the work began, if not with the recording
-  to: time.Timestamp?,     // when the work ended, if not with the recording
+  from: times.Argument?,   // when the work began, if not with the recording
+  to: times.Argument?,     // when the work ended, if not with the recording
 }
 
 type Interval = Duration
@@ -168,13 +167,9 @@ fn show_gaps(broadcast: [u8], options: Gaps) -> u8 fails Failure {
   if found.is_empty() { 0 } else { 1 }
 }
 
-fn period_edge(option: Str, given: time.Timestamp?, recorded: Int?) -> Int fails Failure {
-  if given is some(timestamp) {
-    times.from_timestamp(timestamp)
-      else fail :refused("{option} must be a whole millisecond from 1970 on")
-  } else {
-    recorded else fail :refused("the broadcast has no good frames, so {option} is needed")
-  }
+fn period_edge(option: Str, given: times.Argument?, recorded: Int?) -> Int fails Failure {
+  if given is some(argument) { return argument.time }
+  recorded else fail :refused("the broadcast has no good frames, so {option} is needed")
 }
 
 // Returns the exit code.

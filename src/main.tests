@@ -230,8 +230,9 @@ test "gaps refuses a period that it can't judge" with scenarios {
     _ = packed_example()
     expect run_command("gaps in")
       == refusal("the broadcast has no good frames, so --from is needed")
-    expect run_command("gaps out --to 1960-01-01T00:00:00Z")
-      == refusal("--to must be a whole millisecond from 1970 on")
+    expect run_command("gaps out --to 1960-01-01T00:00:00Z") == refusal(
+      "--to must look like 2027-01-07T08:00:00Z, and be a whole millisecond from 1970 on, outside a leap second (see --help)"
+    )
     expect run_command("gaps out --from 2027-01-07T09:00:00Z")
       == refusal("there's no time from 2027-01-07T09:00:00.000Z to 2027-01-07T08:00:07.000Z")
   })

@@ -6,7 +6,7 @@ pub const latest = 253_402_300_799_999
 pub type Time = Int where 0 <= it <= latest
 
 // A timestamp that's finer than a millisecond is refused, since rounding could merge two instants.
-pub fn from_timestamp(timestamp: time.Timestamp) -> Time? {
+fn from_timestamp(timestamp: time.Timestamp) -> Time? {
   (seconds, nanos) = timestamp.to_parts()
   if nanos % 1_000_000 != 0 { return none }
   Time.of(seconds * 1000 + nanos / 1_000_000)
@@ -30,6 +30,19 @@ pub fn parse(text: Str) -> Time? {
 }
 
 pub fn format(at: Time) -> Text { time.format(Moment.from_ms(at)) }
+
+// A time on the command line.
+pub data Argument { time: Time }
+
+pub Argument is Shown {
+  fn text(self) -> Text { format(@time) }
+}
+
+pub Argument is FromText {
+  misfit = "must look like 2027-01-07T08:00:00Z, and be a whole millisecond from 1970 on, outside a leap second"
+
+  fn read(text: Str) -> Argument? { Argument { time: try parse(text) } }
+}
 
 test "a time reads back" (at: Time) { expect parse(format(at)) == at }
 
