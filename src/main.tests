@@ -225,6 +225,22 @@ test "gaps at the edges of a recording are shown" with scenarios {
   })
 }
 
+test "a recording that ends in static doesn't get an all-clear" with scenarios {
+  with_tool(() => {
+    // Only the first of the six instants is left.
+    var broadcast = packed_example()
+    for edit byte in broadcast[197..] { byte = 0 }
+    expect gap_rows(broadcast, "--to 2027-01-07T08:00:06Z") == ["02.000,06.000,4.000,0,0,0"]
+    expect run_command("gaps -", input: broadcast) == CommandResult {
+      exit_code: 1,
+      stdout: "from,to,seconds,incomplete,no_position,late\n",
+      stderr: "skipped 874 damaged bytes at offset 197\nreleased 1 of 1 instant\n"
+        + "0 gaps: no complete, fresh set for 0.000 of 2.000 seconds\n"
+        + "the recording ends in damage, which may hide a gap, so give --to\n",
+    }
+  })
+}
+
 test "gaps refuses a period that it can't judge" with scenarios {
   with_tool(() => {
     _ = packed_example()
