@@ -141,6 +141,21 @@ fn show_gaps(broadcast: [u8], options: Gaps) -> u8 fails Failure {
     }
   }
 
+  // It's all clear just when the paver could always steer, and each end of the recording is either
+  // undamaged or has its time given.
+  spec knows_both_ends = every run in frame.damage_among(frame.pieces_in(broadcast)) {
+    (run.offset > 0 or options.from is not none)
+      and (run.offset + run.size < broadcast.size or options.to is not none)
+  }
+
+  claim if succeeds {
+    last gaps.find(_, judged, _) returned _
+      and (result == 0)
+        == (knows_both_ends and every now in judged.from..judged.to {
+          playback.could_steer(heard, options.station, now, options.max_age.ms())
+        })
+  }
+
   max_age_ms = options.max_age.ms()
   played = playback.play(broadcast, options.station, _ => {})
   recorded = played.period(max_age_ms)

@@ -241,6 +241,21 @@ test "a recording that ends in static doesn't get an all-clear" with scenarios {
   })
 }
 
+test "damage at either end is doubted, unless that end's time is given" with scenarios {
+  (head, tail) = (each("", "?"), each("", "?"))
+  from = each("", "--from 2027-01-07T08:00:00Z")
+  to = each("", "--to 2027-01-07T08:00:06Z")
+  (doubts_start, doubts_end) = (head != "" and from == "", tail != "" and to == "")
+  with_tool(() => {
+    sent = packed_example()
+    shown =
+      run_command("gaps - {from} {to}", input: concat([head, sent[..197], "?", sent[197..], tail]))
+    expect shown.stderr.contains("give --from") == doubts_start
+    expect shown.stderr.contains("give --to") == doubts_end
+    expect shown.exit_code == if doubts_start or doubts_end { 1 } else { 0 }
+  })
+}
+
 test "gaps refuses a period that it can't judge" with scenarios {
   with_tool(() => {
     _ = packed_example()
