@@ -14,7 +14,7 @@
 3. Measurements are never paired with the announced position of a different base station.
 4. No frame is larger, and no instant takes more frames, than the radio allows.
 5. A signal is dropped only when the instant doesn't fit, and never while a lower-priority one is sent.
-6. Any time at which the paver lacked a complete, fresh set is shown as a gap, and no other time is.
+6. Any time at which the paver lacked a complete, fresh set is shown as a gap, and no other time is. Where damage at an end of the recording hides the time, `gaps` says so and gives no all-clear.
 7. A damaged frame is reported and never used, and doesn't cost the good frames around it.
 
 ## Other rules

@@ -42,8 +42,12 @@ Then spoil two frames, and see what that cost the paver:
 An instant is *released* once all its frames and its own base's position have arrived. Tables go to
 standard output as CSV, and summaries to standard error. MEASUREMENTS, BROADCAST and OUT may be `-`.
 
-The exit code is 1 if `gaps` finds a gap, or if `decode` or `instants` finds damage, a withheld
-instant or no instants. It's 2 for a bad input or option, and 3 if the output can't be written.
+A recording can't show how long the paver went without before its first good frame or after its
+last. To judge a whole shift, give `gaps` its times by `--from` and `--to`.
+
+The exit code is 1 if `gaps` finds a gap, or damage at an end of the recording whose time wasn't
+given. It's also 1 if `decode` or `instants` finds damage, a withheld instant or no instants. It's 2
+for a bad input or option, and 3 if the output can't be written.
 
 ## Input tables
 
@@ -88,7 +92,8 @@ bytes to the instants and gaps that are handed to the tables.
 - Each instant of which any frame arrived is listed once, in order of time, with the right status
   and time of release.
 - Within the period that's judged, the gaps are exactly the times at which the frames that had
-  arrived gave no complete, fresh set.
+  arrived gave no complete, fresh set. `gaps` gives its all-clear just when there are none, and each
+  end of the recording is either undamaged or has its time given.
 
 **Both together** (src/round_trip.stet)
 - If nothing is lost, every instant is released and no damage is listed.
@@ -110,8 +115,8 @@ bytes to the instants and gaps that are handed to the tables.
 
 - Reading the tables and the options, passing them on, and saving the broadcast.
 - Printing the tables, which includes passing each release to the code that prints it, and the
-  summaries and exit codes. The three tables are compared with a plain model's, for three bases on
-  a link that loses, repeats and delays frames.
+  summaries and the other exit codes. The three tables are compared with a plain model's, for three
+  bases on a link that loses, repeats and delays frames.
 - The counts of frames heard, of a gap's causes and of dropped signals, how often a position is
   announced, and which period `gaps` is given to judge.
 - That any flipped bit or cut in a sample frame is caught, and that two packings of an instant get

@@ -176,10 +176,28 @@ fn show_gaps(broadcast: [u8], options: Gaps) -> u8 fails Failure {
   }
 
   found = gaps.find(played.outcomes, period, max_age_ms)
+  prove found.is_empty() or gaps.covers(found, found[0].from)
   print(reports.gaps_table(found, played.outcomes, max_age_ms))
   io.print_error(reports.playback_summary(played))
   io.print_error(reports.gaps_summary(found, period))
-  if found.is_empty() { 0 } else { 1 }
+  has_warned = warn_of_damaged_ends(played.damage, broadcast.size, options)
+  if found.is_empty() and not has_warned { 0 } else { 1 }
+}
+
+// Damage carries no time, so at an end of the recording it may stand for an outage of any length.
+// Returns whether there was a warning.
+fn warn_of_damaged_ends(damage: [frame.Damage], broadcast_size: Size, options: Gaps) -> Bool {
+  hides_start = options.from is none and damage.any(run => run.offset == 0)
+  hides_end = options.to is none and damage.any(run => run.offset + run.size >= broadcast_size)
+  if hides_start {
+    io.print_error("the recording begins with damage, which may hide a gap, so give --from")
+  }
+
+  if hides_end {
+    io.print_error("the recording ends in damage, which may hide a gap, so give --to")
+  }
+
+  hides_start or hides_end
 }
 
 fn period_edge(option: Str, given: times.Argument?, recorded: Int?) -> Int fails Failure {
