@@ -81,14 +81,24 @@ fn adds_nothing(span: Span, reached: Int, period: Span) -> Bool {
 // The instants that would have shortened a gap, counted by what went wrong with them.
 pub data Causes { incomplete: Int, no_position: Int, late: Int }
 
-pub fn causes(gap: Span, outcomes: [Outcome], max_age_ms: MaxAge) -> Causes {
+// Returns the causes of each gap.
+pub fn causes(found: [Span], outcomes: [Outcome], max_age_ms: MaxAge) -> List<Causes> {
+  proved require receiver.are_by_time(outcomes)
+
+  incomplete = outcomes.filter(each => each.status is :incomplete)
+  unplaced = outcomes.filter(each => each.status is :no_position)
+  released = outcomes.filter(each => each.status is :released(_))
+  found.map(gap => Causes {
+    incomplete: count_fresh_during(gap, incomplete, max_age_ms),
+    no_position: count_fresh_during(gap, unplaced, max_age_ms),
+    late: count_fresh_during(gap, released, max_age_ms),
+  })
+}
+
+// Many gaps can share the same instants, so this counts them without visiting each.
+fn count_fresh_during(gap: Span, outcomes: [Outcome], max_age_ms: MaxAge) -> Int {
   proved require receiver.are_by_time(outcomes)
 
   begun = outcomes[..outcomes.partition_point(each => each.time() < gap.to)]
-  missed = begun[begun.partition_point(each => each.time() + max_age_ms <= gap.from)..]
-  Causes {
-    incomplete: missed.count(each => each.status is :incomplete),
-    no_position: missed.count(each => each.status is :no_position),
-    late: missed.count(each => each.status is :released(_)),
-  }
+  begun.size - begun.partition_point(each => each.time() + max_age_ms <= gap.from)
 }

@@ -22,7 +22,7 @@ test "a set is stale once it reaches the maximum age" {
 test "with nothing heard, the whole period is a gap" {
   period = Span { from: 5, to: 9 }
   expect find([], period, 20) == [period]
-  expect causes(period, [], 20) == Causes { incomplete: 0, no_position: 0, late: 0 }
+  expect causes([period], [], 20) == [Causes { incomplete: 0, no_position: 0, late: 0 }]
 }
 
 test "a late set only helps from its release, and ages from its measurement" {
@@ -44,5 +44,5 @@ test "withheld and stale instants don't break a gap, and are counted as its caus
 
   gap = Span { from: 30, to: 70 }
   expect find(outcomes, Span { from: 10, to: 90 }, 20) == [gap]
-  expect causes(gap, outcomes, 20) == Causes { incomplete: 2, no_position: 1, late: 1 }
+  expect causes([gap], outcomes, 20) == [Causes { incomplete: 2, no_position: 1, late: 1 }]
 }

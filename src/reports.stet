@@ -45,8 +45,8 @@ pub fn gaps_table(found: [Span], outcomes: [Outcome], max_age_ms: MaxAge) -> Tex
   proved require receiver.are_by_time(outcomes)
 
   var rows = "from,to,seconds,incomplete,no_position,late\n"
-  for gap in found {
-    causes = gaps.causes(gap, outcomes, max_age_ms)
+  for at, causes in gaps.causes(found, outcomes, max_age_ms) {
+    gap = found[at]
     rows.add("{times.format(gap.from)},{times.format(gap.to)},{seconds(gap)},")
     rows.add("{causes.incomplete},{causes.no_position},{causes.late}\n")
   }
