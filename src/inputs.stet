@@ -59,6 +59,11 @@ pub fn read_observations(text: Str, positions: Map<Station, Position>) -> List<O
       and every each in result { positions.get(each.site.station) == each.site.position }
   }
 
+  // An instant that was sent after a later one would count as late, even on a perfect link.
+  claim if succeeds {
+    every at in 1..result.size { result[at - 1].time <= result[at].time }
+  }
+
   var rows = csv.named_reader(text, ','), by_instant = Map<(Time, Station), Observation>()
   while rows.next() {
     invariant every key, each in by_instant {

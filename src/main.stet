@@ -75,6 +75,9 @@ fn run(command: Command) -> u8 fails Failure {
 }
 
 fn pack(measurements: cli.FileOrDash, options: Pack) -> u8 fails Failure {
+  // This is what round_trip.stet assumes of a run.
+  claim before packer.pack(observations, _) { packer.are_unambiguous(observations) }
+
   refuse_overwrite(options.stations.path(), options.out.path())
   refuse_overwrite(measurements.path(), options.out.path())
   stations_text = read_text(options.stations.path(), options.stations.text())
