@@ -2,9 +2,14 @@
 
 ## Open questions about the spec
 - **How old may a set be and still count as fresh?** Under 2 seconds, unless `--max-age` says otherwise.
-- **When did a frame arrive?** A saved broadcast has an order but no arrival times. A frame is taken to arrive at the latest time that it or any frame before it carries. So a steady radio delay can't be seen, and one base with its clock far ahead makes all that follows count as late.
+- **When did a frame arrive?** A saved broadcast has an order but no arrival times. A frame is taken to arrive at the latest time that it or any frame before it carries. So a steady radio delay can't be seen, and one base with its clock ahead makes all that follows count as late, even with `--station`. A neighbor on GPS time, 18 seconds ahead, turns a perfect recording into one long gap. Going by the followed station's frames alone would avoid that, but would miss delays that only the others' frames show.
+- **Does an announcement count toward `--max-frames`?** No, so an instant that has one puts a further 31-byte frame on the air. Counting it would drop more signals from those instants.
+- **Should `pack` regroup measurements to avoid dropping a signal?** It doesn't. Frames are filled in order of satellite and then signal, and "doesn't fit" means in that order. Six satellites with signals 1, 2, 3, 1, 2 and 3 lose signal 3 in two 72-byte frames, though grouping them by signal would shrink the cell masks enough to carry it. Trying other orders would change the order of `decode`'s rows.
 - **What if even the best signal doesn't fit?** `pack` refuses the whole input. It drops no satellites and skips no instants.
 - **Is a base that was moved, but kept its number, a different base station?** Yes. Its measurements wait for its new position.
+- **Is a 32-bit fingerprint enough to tell such positions apart?** It's taken to be. But one pair in four billion shares one, as (3922605.0690, 298873.8861, 5003638.1578) and (3922605.4532, 298873.5531, 5003637.8025) do. If a base moves between those and its new announcement is lost, its measurements get the old position, 62 cm away. Sending the whole position in each frame would rule that out, for 11 more bytes a frame.
+- **Should `pack` check the `base_x`, `base_y` and `base_z` of a table that `decode` printed?** It ignores them. So if a moved base's table is packed again in one run, all its rows get the position in the stations' table. Refusing a mismatch would also stop a crew from correcting a position that way.
+- **Will anything but `pack` write frames?** It's taken that nothing will. So the decoder doesn't check a tag against its parts, a mask's filling zeros, or that no cell is in two parts. And an instant with no measurements counts as a complete, fresh set. If other senders exist, these should be refused.
 - **Must rules 2, 3 and 7 hold against made-up input?** No, only against accidents. Frames, packings and positions under one station number are checked by CRC-32s, which can be matched on purpose. And readings that were chosen to spell a whole frame are taken for one, if the frame around them is damaged. Ruling those out would take a new format.
 - **Which base does the paver follow, if it hears several?** Any of them, unless `--station` names one.
 
@@ -20,8 +25,7 @@
 ## Other rules
 - A signal is dropped from all of an instant's satellites at once, and each instant is judged afresh.
 - Signals that `-p` doesn't name rank below those that it does, with the lowest number best.
-- Frames are filled in order of satellite and then signal, and "doesn't fit" means in that order.
-- A station's position is announced before its first instant, and before the first that's `--announce-every` later. An announcement is a 31-byte frame of its own, which `--max-frames` doesn't count.
+- A station's position is announced before its first instant, and before the first that's `--announce-every` later.
 - A station has one position in a run of `pack`. For a base that moved, pack each setup and join the files.
 - `--from` and `--to` take just the times that the measurements' table does, so they refuse a leap second.
 - A frame that lost its last bytes still counts as good if the next frame begins with the same ones, and so does that next frame.
@@ -29,4 +33,4 @@
 - Frames may arrive in any order, and repeats are ignored. If an instant was packed in two ways, the first to be whole is used.
 - `decode` prints instants in the order of their release, even those that were stale by then. Those that waited for the same announcement come in the order that they became complete. `instants` lists them by time, and can't list one of which no frame arrived.
 - A set is usable from its release until its age reaches `--max-age`. Age counts from when it was measured.
-- By default `gaps` covers the time from the earliest frame until the last instant would have gone stale, or through the latest frame if that's later. With no good frames, it needs `--from` and `--to`.
+- By default `gaps` covers the time from the earliest frame until the last instant would have gone stale, or through the latest frame if that's later. With no good frames, it needs `--from` and `--to`. It never judges the last millisecond of 9999, since that period's end can't be written.

@@ -74,10 +74,11 @@ bytes to the instants and gaps that are handed to the tables.
 **Packing**
 - Each instant's frames carry its chosen measurements under its own base and time, with the right
   count and indexes. That base's position has been announced before them.
-- Frames keep to `--frame-bytes` and `--max-frames`.
+- Frames keep to `--frame-bytes`, and an instant's measurements to `--max-frames`. An announcement is
+  a frame on top of those.
 - The measurements chosen are all of those above some priority, once each. No signal is dropped, and
   no instant refused as too large, if any way of cutting the ordered measurements into frames would
-  have carried that signal and the better ones.
+  have carried that signal and the better ones. Another order can sometimes carry more.
 
 **Decoding**
 - A frame decodes to exactly what was encoded, so each value keeps its satellite, signal, station
