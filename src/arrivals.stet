@@ -112,6 +112,5 @@ pub proof fn is_usable_from_release(heard: [Message], instant: Instant, now: Int
   if heard.size > 0 {
     last = heard.size - 1
     is_usable_from_release(heard[..last], instant, now)
-    prove heard[..last] + [heard[last]] == heard
   }
 }

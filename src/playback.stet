@@ -141,7 +141,6 @@ pub proof fn outcomes_tell_freshness(
       }
   } by {
     arrivals.is_usable_from_release(heard, instant, now)
-    arrivals.whole_has_a_frame(heard, instant)
   }
 }
 
