@@ -334,6 +334,66 @@ test "a table that's ambiguous or empty is refused with its line" with scenarios
   })
 }
 
+// ## Packing a table that gives its base's position
+
+const two_stations =
+  "station,x,y,z\n17,3922604.5521,298873.0164,5003637.2310\n18,3923000,299000,5003300\n"
+
+const morning_position = "3922604.5521,298873.0164,5003637.2310"
+
+// A row's seven required fields, at a time of day on 2027-01-07.
+fn measured_at(time: Str, number: Int) -> Text {
+  "2027-01-07T{time}.000Z,{number},3,1,21034567.733,110537399.386,48"
+}
+
+fn contradiction_on(line: Int) -> CommandResult {
+  refusal(
+    "in: line {line}: base_x, base_y or base_z differs from this station's position in the table of stations, so pack each setup separately, or remove those columns if the position is being corrected on purpose"
+  )
+}
+
+test "a row isn't packed under a position that it contradicts" with scenarios {
+  header = reports.measurements_header
+  morning = "{measured_at("08:00:00", 17)},{morning_position}\n"
+  moved = "{measured_at("13:00:00", 17)},3922904.5521,298873.0164,5003437.2310\n"
+  unchecked = "{measured_at("08:00:01", 17)},,,\n"
+  misplaced = "{measured_at("08:00:01", 18)},{morning_position}\n"
+  with_tool(() => {
+    write_file("stations", two_stations)
+    write_file("in", header + morning + moved)
+    expect run_command("pack in -s stations -o out") == contradiction_on(3)
+
+    write_file(
+      "in",
+      "base_z,time,station,satellite,signal,range,phase,strength\n5003637.2311,{measured_at("08:00:00", 17)}\n",
+    )
+    expect run_command("pack in -s stations -o out") == contradiction_on(2)
+
+    write_file("in", header + morning + unchecked + misplaced)
+    expect run_command("pack in -s stations -o out") == contradiction_on(4)
+    expect read_file_bytes("out") is none
+  })
+}
+
+test "a row's position is compared as numbers, and its blank fields aren't" with scenarios {
+  header = reports.measurements_header
+  (first, later) = (measured_at("08:00:00", 17), measured_at("08:00:01", 17))
+  neighbor = "{measured_at("08:00:00", 18)},3923000.0000,299000.0000,5003300.0000\n"
+  with_tool(() => {
+    write_file("stations", two_stations)
+    write_file(
+      "in",
+      "{header}{first},3922604.5521,298873.0164,5003637.231\n{neighbor}{later},,298873.0164,\n",
+    )
+    expect run_command("pack in -s stations -o out")
+      == CommandResult { stderr: "packed 3 instants into 5 frames, 212 bytes\n" }
+    expect run_command("decode out") == CommandResult {
+      stdout: "{header}{first},{morning_position}\n{neighbor}{later},{morning_position}\n",
+      stderr: "released 3 of 3 instants\n",
+    }
+  })
+}
+
 // ## The commands against a plain model
 
 // Two of the bases share a number, as one that was moved does.
