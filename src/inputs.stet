@@ -2,7 +2,7 @@
 import csv
 import ./measurement { Cell, Measurement, MeasurementSet, Phase, Range, Reading, Satellite, Signal }
 import ./packer { Observation }
-import ./station { Coordinate, Position, Site, Station }
+import ./station { Coordinate, FineMeters, Position, Site, Station }
 import ./times { Time }
 
 data StationRow { station: Station, x: Coordinate, y: Coordinate, z: Coordinate }
@@ -59,6 +59,16 @@ pub fn read_observations(text: Str, positions: Map<Station, Position>) -> List<O
       and every each in result { positions.get(each.site.station) == each.site.position }
   }
 
+  // No row contradicts the position that it's sent under.
+  claim if succeeds {
+    every csv.Reader.decode<MeasurementRow>(reader, _) returned row {
+      positions.get(row.station) is some(position)
+        and is_blank_or_equal(reader.get("base_x"), position.x)
+        and is_blank_or_equal(reader.get("base_y"), position.y)
+        and is_blank_or_equal(reader.get("base_z"), position.z)
+    }
+  }
+
   // An instant that was sent after a later one would count as late, even on a perfect link.
   claim if succeeds {
     every at in 1..result.size { result[at - 1].time <= result[at].time }
@@ -90,6 +100,12 @@ pub fn read_observations(text: Str, positions: Map<Station, Position>) -> List<O
   prove packer.are_unambiguous(observations)
   observations.sort_by(each => (each.time, each.site.station))
   observations
+}
+
+// What isn't a number to four places can't equal a coordinate.
+fn is_blank_or_equal(field: Str?, coordinate: Coordinate) -> Bool {
+  text = field else return true
+  text.is_blank() or FineMeters.read(text.trim()) == coordinate
 }
 
 fn MeasurementRow.measurement(self) -> Measurement {

@@ -394,6 +394,60 @@ test "a row's position is compared as numbers, and its blank fields aren't" with
   })
 }
 
+// Fields that leave a coordinate of this many meters uncontradicted.
+fn agreeing_fields(meters: Int) -> List<Text> {
+  ["", " ", "\"\"", "{meters}", "{meters}.0000", "{meters}.000000", " {meters} ", "{meters}0e-1"]
+}
+
+// The numbers in the test below are 1 apart between axes, and 10 apart between stations.
+fn contradicting_fields(meters: Int) -> List<Text> {
+  [0, -meters, meters - 1, meters + 1, meters - 10, meters + 10].map(other => "{other}")
+    + [".0001", ".00001", ".00000000000000000001", "0".repeat(9), "0".repeat(30), " m"].map(
+      suffix => "{meters}{suffix}"
+    )
+    + ["NaN", "-"]
+}
+
+test "a table is packed just when no field contradicts its station" (seed: u64) with scenarios {
+  var rng = random.new(seed), axes = [("base_x", 1), ("base_y", 2), ("base_z", 3)].map(axis => axis)
+  rng.shuffle(edit axes)
+  axes.truncate(rng.below(4))
+
+  var plain = "time,station,satellite,signal,range,phase,strength\n"
+  var table = axes.map(((name, _)) => "{name},").join("") + plain
+  var first_wrong_line: Int? = none
+  for line in 2..8 {
+    number = 1 + rng.below(2)
+    for (_, axis) in axes {
+      is_wrong = rng.below(10) == 0
+      meters = 10 * number + axis
+      fields = if is_wrong { contradicting_fields(meters) } else { agreeing_fields(meters) }
+      table.add("{fields[rng.below(fields.size)]},")
+      if is_wrong and first_wrong_line is none { first_wrong_line = line }
+    }
+
+    // Rows share instants, and aren't in order of time.
+    row = "{stamp(rng.below(2))},{number},{line},1,0,0,0\n"
+    table.add(row)
+    plain.add(row)
+  }
+
+  with_tool(() => {
+    write_file("stations", "station,x,y,z\n1,11,12,13\n2,21,22,23\n")
+    write_file("in", table)
+    write_file("out", "old")
+    packed = run_command("pack in -s stations -o out")
+    if first_wrong_line is some(line) {
+      expect packed == contradiction_on(line)
+      expect read_file("out") == "old"
+    } else {
+      expect packed == run_command("pack - -s stations -o plain", input: plain)
+      expect read_file_bytes("out") == read_file_bytes("plain")
+      expect packed.exit_code == 0
+    }
+  })
+}
+
 // ## The commands against a plain model
 
 // Two of the bases share a number, as one that was moved does.
