@@ -8,7 +8,6 @@
 - **What if even the best signal doesn't fit?** `pack` refuses the whole input. It drops no satellites and skips no instants.
 - **Is a base that was moved, but kept its number, a different base station?** Yes. Its measurements wait for its new position.
 - **Is a 32-bit fingerprint enough to tell such positions apart?** It's taken to be. But one pair in four billion shares one, as (3922605.0690, 298873.8861, 5003638.1578) and (3922605.4532, 298873.5531, 5003637.8025) do. If a base moves between those and its new announcement is lost, its measurements get the old position, 62 cm away. Sending the whole position in each frame would rule that out, for 11 more bytes a frame.
-- **Should `pack` check the `base_x`, `base_y` and `base_z` of a table that `decode` printed?** It ignores them. So if a moved base's table is packed again in one run, all its rows get the position in the stations' table. Refusing a mismatch would also stop a crew from correcting a position that way.
 - **Will anything but `pack` write frames?** It's taken that nothing will. So the decoder doesn't check a tag against its parts, a mask's filling zeros, or that no cell is in two parts. And an instant with no measurements counts as a complete, fresh set. If other senders exist, these should be refused.
 - **Must rules 2, 3 and 7 hold against made-up input?** No, only against accidents. Frames, packings and positions under one station number are checked by CRC-32s, which can be matched on purpose. And readings that were chosen to spell a whole frame are taken for one, if the frame around them is damaged. Ruling those out would take a new format.
 - **Which base does the paver follow, if it hears several?** Any of them, unless `--station` names one.
@@ -21,12 +20,14 @@
 5. A signal is dropped only when the instant doesn't fit, and never while a lower-priority one is sent.
 6. Any time at which the paver lacked a complete, fresh set is shown as a gap, and no other time is. Where damage at an end of the recording hides the time, `gaps` says so and gives no all-clear.
 7. A damaged frame is reported and never used, and doesn't cost the good frames around it.
+8. `pack` never sends a measurement under a position that its own row contradicts.
 
 ## Other rules
 - A signal is dropped from all of an instant's satellites at once, and each instant is judged afresh.
 - Signals that `-p` doesn't name rank below those that it does, with the lowest number best.
 - A station's position is announced before its first instant, and before the first that's `--announce-every` later.
 - A station has one position in a run of `pack`. For a base that moved, pack each setup and join the files.
+- Spaces around a `base_x`, `base_y` or `base_z` field are ignored, so one with only spaces is blank. One that isn't a number is refused like one that differs.
 - `--from` and `--to` take just the times that the measurements' table does, so they refuse a leap second.
 - A frame that lost its last bytes still counts as good if the next frame begins with the same ones, and so does that next frame.
 - `pack` refuses a table with no rows, a repeated station or cell, and an output file that's one of its inputs, whether that's named or given by `<`. It can't tell what's behind a pipe or `-o -`. A refusal leaves the output as it was.

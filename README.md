@@ -62,6 +62,11 @@ columns are ignored. A value that a frame can't carry exactly is refused, and ne
 | | `satellite`, `signal` | 1 to 64, and 1 to 32 |
 | | `range`, `phase` | Meters and cycles, to 3 places |
 | | `strength` | Whole dB-Hz, 0 to 255 |
+| | `base_x`, `base_y`, `base_z` | Optional: the base's position, as `decode` prints it |
+
+A `base_x`, `base_y` or `base_z` that isn't blank must be exactly the same number as that coordinate
+of the row's station, or `pack` refuses the table and names the first such line. If the base was
+moved, pack each setup separately. To correct a position on purpose, remove those columns.
 
 Input is held in memory. A day of 100 measurements a second packs in about 8 seconds and 1 GB, and
 decodes in under 2 seconds and about 200 MB.
@@ -72,6 +77,8 @@ The proofs run from the measurements, once they've been read, to a broadcast's b
 bytes to the instants and gaps that are handed to the tables.
 
 **Packing**
+- A table is accepted only if each row's `base_x`, `base_y` and `base_z` pass a comparison with the
+  position that its station is sent under. That comparison of a field with a number is only tested.
 - Each instant's frames carry its chosen measurements under its own base and time, with the right
   count and indexes. That base's position has been announced before them.
 - Frames keep to `--frame-bytes`, and an instant's measurements to `--max-frames`. An announcement is

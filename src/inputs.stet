@@ -25,6 +25,7 @@ pub type Problem =
   | bad_time(line: Int)
   | repeated_station(line: Int)
   | unknown_station(line: Int)
+  | other_position(line: Int)
   | repeated_cell(line: Int)
 
 pub Problem is Shown {
@@ -34,6 +35,7 @@ pub Problem is Shown {
       :bad_time(line) => "line {line}: the time must look like 2027-01-07T08:00:00Z, and be a whole millisecond from 1970 on, outside a leap second"
       :repeated_station(line) => "line {line}: this station already has a position"
       :unknown_station(line) => "line {line}: this station isn't in the table of stations"
+      :other_position(line) => "line {line}: base_x, base_y or base_z differs from this station's position in the table of stations, so pack each setup separately, or remove those columns if the position is being corrected on purpose"
       :repeated_cell(line) =>
         "line {line}: this instant already has a value for this satellite and signal"
     }
@@ -84,6 +86,8 @@ pub fn read_observations(text: Str, positions: Map<Station, Position>) -> List<O
     row = rows.decode<MeasurementRow>()
     time = times.parse(row.time) else fail Problem.bad_time(rows.line)
     position = positions.get(row.station) else fail Problem.unknown_station(rows.line)
+    if not agrees_with(rows, position) { fail Problem.other_position(rows.line) }
+
     site = Site { station: row.station, position }
     edit observation = by_instant.get_or_insert((time, row.station), Observation {
       site,
@@ -100,6 +104,13 @@ pub fn read_observations(text: Str, positions: Map<Station, Position>) -> List<O
   prove packer.are_unambiguous(observations)
   observations.sort_by(each => (each.time, each.site.station))
   observations
+}
+
+// The fields are read as text, so that one which isn't a coordinate gets the same refusal.
+fn agrees_with(row: csv.Reader, position: Position) -> Bool {
+  is_blank_or_equal(row.get("base_x"), position.x)
+    and is_blank_or_equal(row.get("base_y"), position.y)
+    and is_blank_or_equal(row.get("base_z"), position.z)
 }
 
 // What isn't a number to four places can't equal a coordinate.

@@ -6,7 +6,7 @@ import ./playback { Playback }
 import ./receiver { Outcome, Release }
 import ./times
 
-// `pack` can read this table, since it ignores the base's columns.
+// `pack` can read this table, and checks the base's columns against its table of stations.
 pub const measurements_header =
   "time,station,satellite,signal,range,phase,strength,base_x,base_y,base_z\n"
 
