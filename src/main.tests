@@ -448,6 +448,44 @@ test "a table is packed just when no field contradicts its station" (seed: u64) 
   })
 }
 
+// ## Following one station among others
+
+// Packs a measurement for each of these stations, at each of its seconds after 08:00.
+fn packed_seconds(senders: [(Int, List<Int>)]) -> List<u8> {
+  var table = "time,station,satellite,signal,range,phase,strength\n"
+  for (number, seconds) in senders {
+    for second in seconds {
+      table.add("{measured_at("08:00:{second.zero_pad(2)}", number)}\n")
+    }
+  }
+
+  write_file("stations", two_stations)
+  expect run_command("pack - -s stations -o out", input: table).exit_code == 0
+  read_file_bytes("out") else panic("pack succeeded")
+}
+
+test "a neighbor's clock doesn't make the followed station late" with scenarios {
+  seconds: List<Int> = [0, 1, 2, 3, 4, 5]
+  with_tool(() => {
+    broadcast = packed_seconds([(18, [18])]) + packed_seconds([(17, seconds)])
+    expect gap_rows(broadcast, "--station 17 --to 2027-01-07T08:00:07Z").is_empty()
+    expect rows_printed(run_command("instants - --station 17", input: broadcast)) == seconds.map(
+      second => "2027-01-07T08:00:0{second}.000Z,17,1,1,released,2027-01-07T08:00:0{second}.000Z"
+    )
+
+    // It still stretches the default period, and is the clock if no station is followed.
+    expect gap_rows(broadcast, "--station 17") == ["07.000,18.001,11.001,0,0,0"]
+    expect gap_rows(broadcast, "--to 2027-01-07T08:00:07Z") == ["00.000,07.000,7.000,0,0,6"]
+  })
+}
+
+test "a base that falls silent while its neighbor goes on shows a gap" with scenarios {
+  with_tool(() => {
+    broadcast = packed_seconds([(17, [0, 1]), (18, [0, 1, 2, 3, 4, 5, 6, 7, 8, 9])])
+    expect gap_rows(broadcast, "--station 17") == ["03.000,09.001,6.001,0,0,0"]
+  })
+}
+
 // ## The commands against a plain model
 
 // Two of the bases share a number, as one that was moved does.
