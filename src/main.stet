@@ -113,7 +113,7 @@ fn pack(measurements: cli.FileOrDash, options: Pack) -> u8 fails Failure {
 
 fn decode(broadcast: [u8], options: Decode) -> u8 fails Failure {
   claim before reports.measurement_rows(release) {
-    release.comes_from(frame.messages_in(broadcast))
+    release.comes_from(playback.followed_messages(frame.messages_in(broadcast), options.station))
       and playback.follows(options.station, release.complete.batch.instant)
   }
 
@@ -125,7 +125,10 @@ fn decode(broadcast: [u8], options: Decode) -> u8 fails Failure {
 
 fn list_instants(broadcast: [u8], options: Decode) -> u8 fails Failure {
   claim before reports.instants_table(outcomes) {
-    playback.are_outcomes_of(outcomes, frame.messages_in(broadcast), options.station)
+    playback.are_outcomes_of(
+      outcomes,
+      playback.followed_messages(frame.messages_in(broadcast), options.station),
+    )
   }
 
   played = playback.play(broadcast, options.station, _ => {})
@@ -135,12 +138,12 @@ fn list_instants(broadcast: [u8], options: Decode) -> u8 fails Failure {
 
 fn show_gaps(broadcast: [u8], options: Gaps) -> u8 fails Failure {
   // The gaps that are shown are just the times in the period at which the paver couldn't steer.
-  spec heard = frame.messages_in(broadcast)
+  spec heard = playback.followed_messages(frame.messages_in(broadcast), options.station)
   claim before reports.gaps_table(shown, _, _) {
     last gaps.find(_, judged, _) returned _ and every now: Int {
       gaps.covers(shown, now)
         == (judged.from <= now < judged.to
-          and not playback.could_steer(heard, options.station, now, options.max_age.ms()))
+          and not playback.could_steer(heard, now, options.max_age.ms()))
     }
   }
 
@@ -155,7 +158,7 @@ fn show_gaps(broadcast: [u8], options: Gaps) -> u8 fails Failure {
     last gaps.find(_, judged, _) returned _
       and (result == 0)
         == (knows_both_ends and every now in judged.from..judged.to {
-          playback.could_steer(heard, options.station, now, options.max_age.ms())
+          playback.could_steer(heard, now, options.max_age.ms())
         })
   }
 
@@ -173,9 +176,9 @@ fn show_gaps(broadcast: [u8], options: Gaps) -> u8 fails Failure {
 
   prove every now: Int {
     gaps.has_fresh_set(played.outcomes, now, max_age_ms)
-      == playback.could_steer(heard, options.station, now, max_age_ms)
+      == playback.could_steer(heard, now, max_age_ms)
   } by {
-    playback.outcomes_tell_freshness(played.outcomes, heard, options.station, now, max_age_ms)
+    playback.outcomes_tell_freshness(played.outcomes, heard, now, max_age_ms)
   }
 
   found = gaps.find(played.outcomes, period, max_age_ms)

@@ -4,6 +4,7 @@ import server/scenarios {
   CommandResult, check_all_or_nothing, main_host, read_file, read_file_bytes, run_command,
   start_command, write_file,
 }
+import ./samples
 
 const stations_table: [u8] = embed "../examples/stations.csv"
 const measurements_table: [u8] = embed "../examples/measurements.csv"
@@ -486,6 +487,50 @@ test "a base that falls silent while its neighbor goes on shows a gap" with scen
   })
 }
 
+// Draws a frame of this station at one of four positions: that position, or a part of an instant.
+fn drawn_frame(edit rng: random.Rng, number: u16, time: Int) -> List<u8> {
+  site = samples.site_at(number, rng.below(4))
+  parts = samples.parts_of(samples.observed(site, time, samples.sky(1 + rng.below(2), 1)))
+  frame.encode(
+    if rng.below(8) == 0 {
+      :announcement(message.Announcement { site, time })
+    } else {
+      :part(parts[rng.below(parts.size)])
+    }
+  )
+}
+
+test "--station gives the rows of that station's frames alone" (seed: u64) with scenarios {
+  // Instants of several positions share a time, so the order of such rows is compared too.
+  var rng = random.new(seed), alone = List<u8>(), mixed = List<u8>()
+  for at in 0..60 {
+    if rng.below(2) == 0 {
+      number = u16(2 * rng.below(2))
+      time = rng.below([4, 40][rng.below(2)])
+      mixed += drawn_frame(edit rng, number, time)
+    } else {
+      time = 10 + at / 20 * 4 + rng.below(2)
+      var bytes = drawn_frame(edit rng, 1, time)
+      if rng.below(10) == 0 { bytes[rng.below(bytes.size)] ^= 1 }
+      alone += bytes
+      mixed += bytes
+    }
+  }
+
+  period = "--from {stamp(rng.below(15))} --to {stamp(15 + rng.below(15))}"
+  with_tool(() => {
+    for command in ["decode -", "instants -", "gaps - --max-age 5ms {period}"] {
+      expected = run_command(command, input: alone)
+      expect expected.exit_code <= 1
+      for broadcast in [alone, mixed] {
+        followed = run_command("{command} --station 1", input: broadcast)
+        expect followed.stdout == expected.stdout
+        expect followed.exit_code == expected.exit_code
+      }
+    }
+  })
+}
+
 // ## The commands against a plain model
 
 // Two of the bases share a number, as one that was moved does.
@@ -574,8 +619,11 @@ fn model_instants(heard: [Arrival], followed: Int?) -> List<ModelInstant> {
   instants.sorted_by(each => each.time)
 }
 
-fn ModelInstant.released_at(self, heard: [Arrival]) -> Int? {
-  heard[..=try @released_by].map(each => each.time).max()
+fn ModelInstant.released_at(self, heard: [Arrival], followed: Int?) -> Int? {
+  heard[..=try @released_by]
+    .filter(each => followed is none or followed == model_bases[each.base].0)
+    .map(each => each.time)
+    .max()
 }
 
 fn ModelInstant.status(self) -> Str {
@@ -589,13 +637,20 @@ fn ModelInstant.status(self) -> Str {
 }
 
 // Judges each millisecond by itself.
-fn model_gaps(heard: [Arrival], instants: [ModelInstant], max_age: Int) -> List<Text> {
+fn model_gaps(
+  heard: [Arrival],
+  followed: Int?,
+  instants: [ModelInstant],
+  max_age: Int,
+) -> List<Text> {
   var runs = List<List<Int>>()
   for now in 0..40 {
     is_recorded = heard.any(each => each.time <= now)
       and (heard.any(each => each.time >= now) or instants.any(each => now - each.time < max_age))
     can_steer = instants.any(
-      each => each.released_at(heard) is some(at) and at <= now and now - each.time < max_age
+      each => each.released_at(heard, followed) is some(at)
+        and at <= now
+        and now - each.time < max_age
     )
     if can_steer or not is_recorded { continue }
     if not runs.any(run => run.has(now - 1)) { runs.push([]) }
@@ -638,14 +693,14 @@ test "three bases on one bad link are decoded as a plain model says" (seed: u64)
 
     listed = run_command("instants {options}")
     expect rows_printed(listed) == instants.map(each => {
-      released_at = each.released_at(heard).map(stamp) else ""
+      released_at = each.released_at(heard, followed).map(stamp) else ""
       "{stamp(each.time)},{model_bases[each.base].0},{each.frames_heard},2,{each.status()},{released_at}"
     })
 
     expect listed.exit_code == exit_code
 
     max_age = 1 + rng.below(9)
-    expected = model_gaps(heard, instants, max_age)
+    expected = model_gaps(heard, followed, instants, max_age)
     shown = run_command("gaps {options} --max-age {max_age}ms")
     expect rows_printed(shown) == expected
     expect shown.exit_code == if expected.is_empty() { 0 } else { 1 }

@@ -38,6 +38,13 @@ pub fn Message.time(self) -> Time {
   }
 }
 
+pub fn Message.sender(self) -> Station {
+  match self {
+    :announcement(announcement) => announcement.site.station
+    :part(part) => part.slot.batch.instant.base.station
+  }
+}
+
 pub fn encode(message: Message) -> List<u8> {
   claim holds(result, message)
   claim result.size == match message {

@@ -16,11 +16,11 @@ pub data Playback { outcomes: List<Outcome>, damage: List<Damage>, extent: Exten
 // time.
 pub fn play<E>(broadcast: [u8], followed: Station?, on_release: fn(Release) fails E) -> Playback
     fails E {
-  spec messages = frame.messages_in(broadcast)
+  spec messages = followed_messages(frame.messages_in(broadcast), followed)
   claim if succeeds {
-    are_outcomes_of(result.outcomes, messages, followed)
+    are_outcomes_of(result.outcomes, messages)
       and result.damage == frame.damage_among(frame.pieces_in(broadcast))
-      and is_extent_of(result.extent, messages)
+      and is_extent_of(result.extent, frame.messages_in(broadcast))
   }
 
   // Each usable instant of a followed station is delivered once, and nothing else is.
@@ -29,7 +29,7 @@ pub fn play<E>(broadcast: [u8], followed: Station?, on_release: fn(Release) fail
   }
 
   claim before deliver(release, _) { not was_delivered(release.complete.batch.instant) }
-  claim if succeeds { has_delivered_all(messages, followed) }
+  claim if succeeds { has_delivered_all(messages) }
 
   spec pieces = frame.pieces_in(broadcast)
   spec var done: List<frame.Piece> = []
@@ -39,7 +39,7 @@ pub fn play<E>(broadcast: [u8], followed: Station?, on_release: fn(Release) fail
     invariant done + _rest.remaining() == pieces
     invariant paver.heard == frame.messages_among(done) and damage == frame.damage_among(done)
     invariant is_extent_of(extent, paver.heard)
-    invariant has_delivered_all(paver.heard, followed)
+    invariant has_delivered_all(followed_messages(paver.heard, followed))
 
     spec done = done + [piece]
     match piece {
@@ -77,19 +77,17 @@ spec fn was_delivered(instant: Instant) -> Bool {
   any deliver(release, _) returned _ { release.complete.batch.instant == instant }
 }
 
-spec fn has_delivered_all(heard: [Message], followed: Station?) -> Bool {
-  every instant: Instant {
-    was_delivered(instant) == (follows(followed, instant) and arrivals.is_usable(heard, instant))
-  }
+spec fn has_delivered_all(heard: [Message]) -> Bool {
+  every instant: Instant { was_delivered(instant) == arrivals.is_usable(heard, instant) }
 }
 
 fn followed_outcomes(paver: Receiver, followed: Station?) -> List<Outcome> {
-  claim are_outcomes_of(result, paver.heard, followed)
+  claim are_outcomes_of(result, followed_messages(paver.heard, followed))
 
   paver.outcomes().filter(each => is_followed(each.station(), followed))
 }
 
-pub spec fn are_outcomes_of(outcomes: [Outcome], heard: [Message], followed: Station?) -> Bool {
+pub spec fn are_outcomes_of(outcomes: [Outcome], heard: [Message]) -> Bool {
   opaque
   receiver.are_by_time(outcomes)
     and (every each in outcomes {
@@ -97,12 +95,42 @@ pub spec fn are_outcomes_of(outcomes: [Outcome], heard: [Message], followed: Sta
     })
     and every instant: Instant {
       outcomes.count(each => each.batch.instant == instant)
-        == receiver.once_if(follows(followed, instant) and arrivals.has_any_frame(heard, instant))
+        == receiver.once_if(arrivals.has_any_frame(heard, instant))
     }
 }
 
 pub spec fn follows(followed: Station?, instant: Instant) -> Bool {
   if followed is some(chosen) { instant.base.station == chosen } else { true }
+}
+
+// The messages that the paver goes by, for its clock as well as its instants.
+pub spec fn followed_messages(heard: [Message], followed: Station?) -> List<Message> {
+  heard.filter(each => if followed is some(chosen) { each.sender() == chosen } else { true })
+}
+
+// Following a station leaves out the others' instants, and costs its own nothing.
+pub proof fn leaves_out_only_others(heard: [Message], followed: Station?, instant: Instant) {
+  spec kept = followed_messages(heard, followed)
+  claim if followed is none { kept == heard }
+  claim if follows(followed, instant) {
+    arrivals.has_any_frame(kept, instant) == arrivals.has_any_frame(heard, instant)
+      and arrivals.has_all_frames(kept, instant) == arrivals.has_all_frames(heard, instant)
+      and arrivals.is_usable(kept, instant) == arrivals.is_usable(heard, instant)
+  } else {
+    not arrivals.has_any_frame(kept, instant) and not arrivals.is_usable(kept, instant)
+  }
+}
+
+// So no claim about the followed station depends on another's message, wherever that arrives.
+pub proof fn ignores_a_neighbor(
+  earlier: [Message],
+  added: Message,
+  later: [Message],
+  chosen: Station,
+) {
+  require added.sender() != chosen
+  claim followed_messages(earlier + [added] + later, chosen)
+    == followed_messages(earlier + later, chosen)
 }
 
 pub spec fn is_extent_of(extent: Extent?, heard: [Message]) -> Bool {
@@ -113,25 +141,21 @@ pub spec fn is_extent_of(extent: Extent?, heard: [Message]) -> Bool {
 }
 
 // Whether the paver had a complete, fresh set at `now`, going by the messages alone.
-pub spec fn could_steer(heard: [Message], followed: Station?, now: Int, max_age_ms: Int) -> Bool {
+pub spec fn could_steer(heard: [Message], now: Int, max_age_ms: Int) -> Bool {
   opaque
   any instant: Instant {
-    follows(followed, instant)
-      and arrivals.is_usable_at(heard, instant, now)
-      and 0 <= now - instant.time < max_age_ms
+    arrivals.is_usable_at(heard, instant, now) and 0 <= now - instant.time < max_age_ms
   }
 }
 
 pub proof fn outcomes_tell_freshness(
   outcomes: [Outcome],
   heard: [Message],
-  followed: Station?,
   now: Int,
   max_age_ms: Int,
 ) {
-  require are_outcomes_of(outcomes, heard, followed)
-  claim gaps.has_fresh_set(outcomes, now, max_age_ms)
-    == could_steer(heard, followed, now, max_age_ms)
+  require are_outcomes_of(outcomes, heard)
+  claim gaps.has_fresh_set(outcomes, now, max_age_ms) == could_steer(heard, now, max_age_ms)
 
   prove every instant: Instant {
     arrivals.is_usable_at(heard, instant, now)
