@@ -2,7 +2,7 @@
 
 ## Open questions about the spec
 - **How old may a set be and still count as fresh?** Under 2 seconds, unless `--max-age` says otherwise.
-- **When did a frame arrive?** A saved broadcast has an order but no arrival times. A frame is taken to arrive at the latest time that it or any frame before it carries. So a steady radio delay can't be seen, and one base with its clock ahead makes all that follows count as late, even with `--station`. A neighbor on GPS time, 18 seconds ahead, turns a perfect recording into one long gap. Going by the followed station's frames alone would avoid that, but would miss delays that only the others' frames show.
+- **May a neighbor's frame change what `--station` shows of a frame that was cut?** It can, since rule 7 is put before rule 9. If the followed station's frame lost just the bytes that the neighbor's next frame begins with, it counts as good, and without that neighbor it may not. The recording is then byte for byte that of a whole frame followed by a damaged one. The same goes for a frame that lost the first bytes that a neighbor's ends with. The values are right either way.
 - **Does an announcement count toward `--max-frames`?** No, so an instant that has one puts a further 31-byte frame on the air. Counting it would drop more signals from those instants.
 - **Should `pack` regroup measurements to avoid dropping a signal?** It doesn't. Frames are filled in order of satellite and then signal, and "doesn't fit" means in that order. Six satellites with signals 1, 2, 3, 1, 2 and 3 lose signal 3 in two 72-byte frames, though grouping them by signal would shrink the cell masks enough to carry it. Trying other orders would change the order of `decode`'s rows.
 - **What if even the best signal doesn't fit?** `pack` refuses the whole input. It drops no satellites and skips no instants.
@@ -18,9 +18,10 @@
 3. Measurements are never paired with the announced position of a different base station.
 4. No frame is larger, and no instant takes more frames, than the radio allows.
 5. A signal is dropped only when the instant doesn't fit, and never while a lower-priority one is sent.
-6. Any time at which the paver lacked a complete, fresh set is shown as a gap, and no other time is. Where damage at an end of the recording hides the time, `gaps` says so and gives no all-clear.
+6. Any time at which the paver lacked a complete, fresh set is shown as a gap, and no other time is, going by the times of arrival that README.md defines. Where damage at an end of the recording hides the time, `gaps` says so and gives no all-clear.
 7. A damaged frame is reported and never used, and doesn't cost the good frames around it.
 8. `pack` never sends a measurement under a position that its own row contradicts.
+9. With `--station`, adding or removing other stations' intact frames changes no row of `decode` or `instants`, nor of `gaps` when both `--from` and `--to` are given.
 
 ## Other rules
 - A signal is dropped from all of an instant's satellites at once, and each instant is judged afresh.
@@ -34,4 +35,4 @@
 - Frames may arrive in any order, and repeats are ignored. If an instant was packed in two ways, the first to be whole is used.
 - `decode` prints instants in the order of their release, even those that were stale by then. Those that waited for the same announcement come in the order that they became complete. `instants` lists them by time, and can't list one of which no frame arrived.
 - A set is usable from its release until its age reaches `--max-age`. Age counts from when it was measured.
-- By default `gaps` covers the time from the earliest frame until the last instant would have gone stale, or through the latest frame if that's later. With no good frames, it needs `--from` and `--to`. It never judges the last millisecond of 9999, since that period's end can't be written.
+- By default `gaps` covers the time from the earliest frame until the last instant would have gone stale, or through the latest frame if that's later. With `--station`, that's the followed station's last instant, but any station's frames. With no good frames, it needs `--from` and `--to`. It never judges the last millisecond of 9999, since that period's end can't be written.

@@ -45,6 +45,16 @@ standard output as CSV, and summaries to standard error. MEASUREMENTS, BROADCAST
 A recording can't show how long the paver went without before its first good frame or after its
 last. To judge a whole shift, give `gaps` its times by `--from` and `--to`.
 
+Nor does a recording hold times of arrival. A frame is taken to arrive at the latest time that it or
+any earlier good frame carries. With `--station N`, only station N's frames count for that: its
+announcements and its parts, under any of its positions. A wrong clock can't be told from a delay,
+so there are limits:
+- A steady delay isn't seen. Nor, with `--station`, is one that only other stations' frames reveal.
+- Without `--station`, a base whose clock is ahead makes the others' frames count as late.
+- The default period of `gaps` takes in every station's frames, even with `--station`, so that a base
+  that falls silent shows a gap. A neighbor's wrong clock still stretches that period, so give
+  `--from` and `--to`.
+
 The exit code is 1 if `gaps` finds a gap, or damage at an end of the recording whose time wasn't
 given. It's also 1 if `decode` or `instants` finds damage, a withheld instant or no instants. It's 2
 for a bad input or option, and 3 if the output can't be written.
@@ -95,6 +105,8 @@ bytes to the instants and gaps that are handed to the tables.
   something else that passes as a frame.
 - An instant is released exactly once, as soon as all its frames and its base's position have
   arrived, with just the measurements in those frames. `--station` leaves out only other stations'.
+- With `--station`, that station's good frames alone decide which instants are listed, their status,
+  their times of release and the gaps within a given period.
 - A released instant's position was announced under its own station's number, and has the
   fingerprint that its frames carry.
 - Each instant of which any frame arrived is listed once, in order of time, with the right status
@@ -115,7 +127,7 @@ bytes to the instants and gaps that are handed to the tables.
 - Where several runs of `pack` share a link, two positions under the *same* station number are told
   apart by a CRC-32, and so are two packings of one instant. Each pair has about one chance in four
   billion of being mixed up.
-- They take a frame's time of arrival to be what [NOTES.md](NOTES.md) says it is.
+- They take a frame's time of arrival to be what [Commands](#commands) says it is.
 - Most are about calls that return. Only the choice of signals and the search for the next frame are
   proved to end without a panic, given enough memory.
 
@@ -125,6 +137,8 @@ bytes to the instants and gaps that are handed to the tables.
 - Printing the tables, which includes passing each release to the code that prints it, and the
   summaries and the other exit codes. The three tables are compared with a plain model's, for three
   bases on a link that loses, repeats and delays frames.
+- That with `--station`, other stations' intact frames change no row, nor the order of rows. NOTES.md
+  has the one exception, for a frame that was cut.
 - The counts of frames heard, of a gap's causes and of dropped signals, how often a position is
   announced, and which period `gaps` is given to judge.
 - That any flipped bit or cut in a sample frame is caught, and that two packings of an instant get

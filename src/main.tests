@@ -487,17 +487,34 @@ test "a base that falls silent while its neighbor goes on shows a gap" with scen
   })
 }
 
+test "a neighbor's frame can supply the byte that a cut frame lost" with scenarios {
+  ours = samples.site_at(17, 0)
+  var time = 0
+  while announcement_frame(ours, time).last() != 0xb7 { time += 1 }
+  position = announcement_frame(ours, time)
+  neighbor = announcement_frame(samples.site_at(18, 0), time)
+  instant =
+    frame.encode(:part(samples.parts_of(samples.observed(ours, time, samples.sky(1, 1)))[0]))
+  cut = instant + position[..30]
+
+  // These are also the bytes of a whole frame and then a damaged one, which mustn't cost it.
+  expect cut + neighbor == instant + position + neighbor[1..]
+  with_tool(() => {
+    expect rows_printed(run_command("decode - --station 17", input: cut)).size == 0
+    expect rows_printed(run_command("decode - --station 17", input: cut + neighbor)).size == 1
+  })
+}
+
+fn announcement_frame(site: station.Site, time: Int) -> List<u8> {
+  frame.encode(:announcement(message.Announcement { site, time }))
+}
+
 // Draws a frame of this station at one of four positions: that position, or a part of an instant.
 fn drawn_frame(edit rng: random.Rng, number: u16, time: Int) -> List<u8> {
   site = samples.site_at(number, rng.below(4))
+  if rng.below(8) == 0 { return announcement_frame(site, time) }
   parts = samples.parts_of(samples.observed(site, time, samples.sky(1 + rng.below(2), 1)))
-  frame.encode(
-    if rng.below(8) == 0 {
-      :announcement(message.Announcement { site, time })
-    } else {
-      :part(parts[rng.below(parts.size)])
-    }
-  )
+  frame.encode(:part(parts[rng.below(parts.size)]))
 }
 
 test "--station gives the rows of that station's frames alone" (seed: u64) with scenarios {

@@ -12,8 +12,8 @@ pub data Extent { earliest: Time, latest: Time }
 
 pub data Playback { outcomes: List<Outcome>, damage: List<Damage>, extent: Extent? }
 
-// If a station is followed, the others' instants are left out, but their frames still tell the
-// time.
+// If a station is followed, the others' frames count toward the extent, but never reach the
+// receiver. There they would move its clock, and could reorder the instants that share a time.
 pub fn play<E>(broadcast: [u8], followed: Station?, on_release: fn(Release) fails E) -> Playback
     fails E {
   spec messages = followed_messages(frame.messages_in(broadcast), followed)
@@ -37,37 +37,39 @@ pub fn play<E>(broadcast: [u8], followed: Station?, on_release: fn(Release) fail
   var extent: Extent? = none
   for piece in frame.scan(broadcast) {
     invariant done + _rest.remaining() == pieces
-    invariant paver.heard == frame.messages_among(done) and damage == frame.damage_among(done)
-    invariant is_extent_of(extent, paver.heard)
-    invariant has_delivered_all(followed_messages(paver.heard, followed))
+    invariant paver.heard == followed_messages(frame.messages_among(done), followed)
+    invariant damage == frame.damage_among(done)
+    invariant is_extent_of(extent, frame.messages_among(done))
+    invariant has_delivered_all(paver.heard)
 
     spec done = done + [piece]
     match piece {
       :damaged(run) => damage.push(run)
       :good(heard) => {
         extent = widened(extent, heard.time())
+        if not is_followed(heard.sender(), followed) { continue }
+
         spec earlier = paver.heard
         releases = paver.hear(heard)
-        proof earlier_pieces_give_earlier_messages(done, pieces)
+        proof earlier_pieces_give_earlier_messages(done, pieces, followed)
         for at, release in releases {
           invariant every instant: Instant {
             was_delivered(instant)
-              == (follows(followed, instant)
-                and (arrivals.is_usable(earlier, instant)
-                  or releases[..at].count(each => each.complete.batch.instant == instant) > 0))
+              == (arrivals.is_usable(earlier, instant)
+                or releases[..at].count(each => each.complete.batch.instant == instant) > 0)
           }
 
           proof receiver.still_comes_from(release, paver.heard, messages)
           prove releases[..at + 1].count(
             each => each.complete.batch.instant == release.complete.batch.instant
           ) <= releases.count(each => each.complete.batch.instant == release.complete.batch.instant)
-          if is_followed(release.site.station, followed) { deliver(release, on_release) }
+          deliver(release, on_release)
         }
       }
     }
   }
 
-  Playback { outcomes: followed_outcomes(paver, followed), damage, extent }
+  Playback { outcomes: paver.outcomes(), damage, extent }
 }
 
 // A claim can't name a callback's calls, so they all have to go through here.
@@ -79,12 +81,6 @@ spec fn was_delivered(instant: Instant) -> Bool {
 
 spec fn has_delivered_all(heard: [Message]) -> Bool {
   every instant: Instant { was_delivered(instant) == arrivals.is_usable(heard, instant) }
-}
-
-fn followed_outcomes(paver: Receiver, followed: Station?) -> List<Outcome> {
-  claim are_outcomes_of(result, followed_messages(paver.heard, followed))
-
-  paver.outcomes().filter(each => is_followed(each.station(), followed))
 }
 
 pub spec fn are_outcomes_of(outcomes: [Outcome], heard: [Message]) -> Bool {
@@ -168,9 +164,14 @@ pub proof fn outcomes_tell_freshness(
   }
 }
 
-proof fn earlier_pieces_give_earlier_messages(done: [frame.Piece], pieces: [frame.Piece]) {
+proof fn earlier_pieces_give_earlier_messages(
+  done: [frame.Piece],
+  pieces: [frame.Piece],
+  followed: Station?,
+) {
   require done.is_prefix_of(pieces)
-  claim frame.messages_among(done).is_prefix_of(frame.messages_among(pieces))
+  claim followed_messages(frame.messages_among(done), followed)
+    .is_prefix_of(followed_messages(frame.messages_among(pieces), followed))
 }
 
 // Whether there were instants, and all of them came through with no damage.
