@@ -1,18 +1,21 @@
 # Notes
 
 ## Open questions about the spec
-- **May a neighbor's frame change what `--station` shows of a frame that was cut?** It can, since rule 7 is put before rule 9. If the followed station's frame lost just the bytes that the neighbor's next frame begins with, it counts as good, and without that neighbor it may not. The recording is then byte for byte that of a whole frame followed by a damaged one. The same goes for a frame that lost the first bytes that a neighbor's ends with. The values are right either way.
+None.
 
 ## Rules that must always hold
 1. Every decoded value belongs to exactly the satellite and signal that were encoded.
 2. An instant is released only when all its frames have arrived, and only once.
 3. Measurements are never paired with the announced position of a different base station.
 4. No frame is larger, and no instant takes more frames, than the radio allows.
-5. A signal is dropped only when the instant doesn't fit, and never while a lower-priority one is sent.
+5. A signal is dropped only when the instant doesn't fit or the signal is held, and never while a lower-priority one is sent.
 6. Any time at which the paver lacked a complete, fresh set is shown as a gap, and no other time is, going by the times of arrival that README.md defines. Where damage at an end of the recording hides the time, `gaps` says so and gives no all-clear.
 7. A damaged frame is reported and never used, and doesn't cost the good frames around it.
 8. `pack` never sends a measurement under a position that its own row contradicts.
-9. With `--station`, adding or removing other stations' intact frames changes no row of `decode` or `instants`, nor of `gaps` when both `--from` and `--to` are given.
+9. With `--station`, adding or removing other stations' intact frames changes no row of `decode` or `instants`, nor of `gaps` when both `--from` and `--to` are given. Rule 7 comes first: a cut frame counts as good if a neighbor's frame beside it supplies just the bytes that it lost.
+10. Once a signal is crowded out, its station doesn't send it again until `--hold` has passed, except as an instant's best signal.
+11. A satellite is left out only when the best signal alone doesn't fit, and no more of them than must be.
+12. `plan` tells exactly what `pack` sends, given the same tables and options.
 
 These hold against accidents, and not against made-up input, since only `pack` writes frames.
 
@@ -21,8 +24,11 @@ These hold against accidents, and not against made-up input, since only `pack` w
 - Any base counts, unless `--station` names one.
 - An announcement doesn't count toward `--max-frames`.
 - `pack` doesn't regroup measurements to save a signal. Frames are filled in order of satellite and then signal, and "doesn't fit" means in that order.
-- For now, an instant whose best signal doesn't fit refuses the whole input.
-- A signal is dropped from all of an instant's satellites at once, and each instant is judged afresh.
+- An instant whose best signal doesn't fit refuses the whole input, unless `--min-satellites` is given and that many fit. Then its other signals all count as crowded out, and a satellite that has only those isn't listed in `dropped_satellites`.
+- Any signal but an instant's best is dropped from all of its satellites at once. Without `--hold`, each instant is judged afresh.
+- A signal that's crowded out while it's waiting starts its wait again. Waits don't carry over from one run of `pack` to the next.
+- `--hold 0s` is refused, as `--announce-every 0s` is.
+- Summaries write large numbers with commas, as in `everything fits in 2,048 frames an instant`. Tables don't.
 - Signals that `-p` doesn't name rank below those that it does, with the lowest number best.
 - A station's position is announced before its first instant, and before the first that's `--announce-every` later.
 - A station has one position in a run of `pack`. For a base that moved, pack each setup and join the files.
