@@ -7,7 +7,7 @@ import ./gaps { Span }
 import ./inputs
 import ./measurement { Signal }
 import ./message { FrameCount }
-import ./packer
+import ./packer { Broadcast, Observation }
 import ./plan { FrameBytes, Radio }
 import ./playback { Playback }
 import ./reports
@@ -16,14 +16,19 @@ import ./times
 
 // Packs a base station's measurements into radio frames, and decodes saved broadcasts.
 type Command =
-  | pack(measurements: cli.FileOrDash, Pack)     // pack a table of measurements into a broadcast
+  // pack a table of measurements into a broadcast
+  | pack(measurements: cli.FileOrDash, Pack, Output)
+  | plan(measurements: cli.FileOrDash, Pack)     // show what pack would send and leave out
   | decode(broadcast: cli.FileOrDash, Decode)    // print the measurements of the complete instants
   | instants(broadcast: cli.FileOrDash, Decode)  // list each instant, and whether it was released
   | gaps(broadcast: cli.FileOrDash, Gaps)        // show when there was no complete, fresh set
 
+data Output {
+  out: cli.FileOrDash,  // where to save the broadcast
+}
+
 data Pack {
   stations: cli.File,              // the table of the stations' positions
-  out: cli.FileOrDash,             // where to save the broadcast
   frame_bytes: FrameBytes = 255,   // the size of the largest frame
   max_frames: FrameCount = 8,      // the most frames for one instant
   priority: List<Signal>,          // a signal to keep before the others, best first
@@ -48,8 +53,10 @@ Command is cli.Cli
 Decode is cli.Cli
 Gaps is cli.Cli { from as "--from TIMESTAMP", to as "--to TIMESTAMP" }
 
+Output is cli.Cli { out as "-o --out" }
+
 Pack is cli.Cli {
-  stations as "-s --stations", out as "-o --out", priority as "-p --priority SIGNAL"
+  stations as "-s --stations", priority as "-p --priority SIGNAL"
 }
 
 // Each holds the message for the user.
@@ -67,19 +74,41 @@ fn main() -> u8 {
 
 fn run(command: Command) -> u8 fails Failure {
   match command {
-    :pack(measurements, options) => pack(measurements, options)
+    :pack(measurements, options, output) => pack(measurements, options, output)
+    :plan(measurements, options) => show_plan(measurements, options)
     :decode(broadcast, options) => decode(read_bytes(broadcast.path()), options)
     :instants(broadcast, options) => list_instants(read_bytes(broadcast.path()), options)
     :gaps(broadcast, options) => show_gaps(read_bytes(broadcast.path()), options)
   }
 }
 
-fn pack(measurements: cli.FileOrDash, options: Pack) -> u8 fails Failure {
+fn pack(measurements: cli.FileOrDash, options: Pack, output: Output) -> u8 fails Failure {
+  refuse_overwrite(options.stations.path(), output.out.path())
+  refuse_overwrite(measurements.path(), output.out.path())
+  (_, broadcast) = pack_tables(measurements, options)
+  io.save_or_print(output.out.path(), add => add(broadcast.bytes)) catch e {
+    fail :output_lost("{e}")
+  }
+
+  io.print_error(reports.pack_summary(broadcast))
+  0
+}
+
+// The broadcast is really packed, and just isn't saved, so the plan can't differ from it.
+fn show_plan(measurements: cli.FileOrDash, options: Pack) -> u8 fails Failure {
+  (observations, broadcast) = pack_tables(measurements, options)
+  needed =
+    observations.map(each => plan.frames_needed(each.measurements.items, options.frame_bytes))
+  print(reports.plan_table(observations, broadcast.instants, needed))
+  io.print_error(reports.plan_summary(broadcast.instants, needed))
+  if broadcast.instants.all(each => each.omitted.is_empty()) { 0 } else { 1 }
+}
+
+fn pack_tables(measurements: cli.FileOrDash, options: Pack) -> (List<Observation>, Broadcast)
+    fails Failure {
   // This is what round_trip.stet assumes of a run.
   claim before packer.pack(observations, _) { packer.are_unambiguous(observations) }
 
-  refuse_overwrite(options.stations.path(), options.out.path())
-  refuse_overwrite(measurements.path(), options.out.path())
   stations_text = read_text(options.stations.path(), options.stations.text())
   positions = inputs.read_stations(stations_text) catch e {
     fail :refused("{options.stations.text()}: {e}")
@@ -103,12 +132,7 @@ fn pack(measurements: cli.FileOrDash, options: Pack) -> u8 fails Failure {
     )
   }
 
-  io.save_or_print(options.out.path(), add => add(broadcast.bytes)) catch e {
-    fail :output_lost("{e}")
-  }
-
-  io.print_error(reports.pack_summary(observations.size, broadcast))
-  0
+  (observations, broadcast)
 }
 
 fn decode(broadcast: [u8], options: Decode) -> u8 fails Failure {

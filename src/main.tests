@@ -86,7 +86,15 @@ test "whatever is wrong with a file, it's 2 for an input and 3 for the output" w
     expect run_command("pack in -s stations -o {path}").exit_code == 3
 
     write_file("out", "old")
-    for command in ["pack -s stations -o out", "pack in -o out -s", "decode", "instants", "gaps"] {
+    for command in [
+      "pack -s stations -o out",
+      "pack in -o out -s",
+      "plan -s stations",
+      "plan in -s",
+      "decode",
+      "instants",
+      "gaps",
+    ] {
       expect run_command("{command} {path}").exit_code == 2
     }
   })
@@ -721,5 +729,87 @@ test "three bases on one bad link are decoded as a plain model says" (seed: u64)
     shown = run_command("gaps {options} --max-age {max_age}ms")
     expect rows_printed(shown) == expected
     expect shown.exit_code == if expected.is_empty() { 0 } else { 1 }
+  })
+}
+
+// ## Planning for a narrow radio
+
+const plan_header =
+  "time,station,frames,frames_needed,dropped_signals,held_signals,dropped_satellites\n"
+
+// Each row begins with its seconds after 08:00.
+fn planned(rows: [Str]) -> Text {
+  plan_header + rows.map(row => "2027-01-07T08:00:{row}\n").join("")
+}
+
+// Returns an instant's rows, for cells that are a satellite, a signal and a strength.
+fn instant_rows(seconds: Str, number: Int, cells: [(Int, Int, Int)]) -> List<Text> {
+  cells.map(((satellite, signal, strength)) => {
+    digits = "{satellite.zero_pad(2)}.{signal.zero_pad(3)}"
+    "2027-01-07T08:00:{seconds}Z,{number},{satellite},{signal},210000{digits},1100000{digits},{strength}"
+  })
+}
+
+fn every_pair(satellites: [Int], signals: [Int]) -> List<(Int, Int, Int)> {
+  satellites.flat_map(satellite => signals.map(signal => (satellite, signal, 45)))
+}
+
+fn write_tables(rows: [Text]) {
+  write_file("stations", two_stations)
+  write_file("in", "time,station,satellite,signal,range,phase,strength\n{rows.join("\n")}")
+}
+
+test "plan lists what each instant loses, and says what would lose nothing" with scenarios {
+  with_tool(() => {
+    expect run_command("plan in -s stations --frame-bytes 128 --max-frames 1 -p 1 -p 5")
+      == CommandResult {
+        exit_code: 1,
+        stdout: planned([
+          "00.000Z,17,1,1,,,",
+          "01.000Z,17,1,1,,,",
+          "02.000Z,17,1,1,,,",
+          "03.000Z,17,1,1,,,",
+          "04.000Z,17,1,2,2,,",
+          "05.000Z,17,1,2,2,,",
+        ]),
+        stderr: "dropped signal 2 from 2 of 6 instants\neverything fits in 2 frames an instant\n",
+      }
+
+    roomy = run_command("plan - -s stations --announce-every 1s", input: measurements_table)
+    expect roomy.exit_code == 0 and roomy.stderr == "everything fits in 1 frame an instant\n"
+  })
+}
+
+test "plan counts more frames than any radio allows" with scenarios {
+  cells = every_pair(List.filled_by(64, i => i + 1), List.filled_by(32, i => i + 1))
+  dropped = List.filled_by(29, i => "{i + 3}").join(" ")
+  with_tool(() => {
+    write_tables(instant_rows("00", 17, cells))
+    shown = run_command("plan in -s stations --frame-bytes 50 --max-frames 255 -p 32")
+    expect shown.stdout == planned(["00.000Z,17,192,2048,{dropped},,"])
+    expect shown.stderr.lines().last() == "everything fits in 2,048 frames an instant"
+  })
+}
+
+test "plan refuses what pack does, and prints no rows" with scenarios {
+  arguments = each(
+    "stations -s stations",
+    "in -s in",
+    "in -s stations --frame-bytes 50 --max-frames 3",
+    "in -s stations --max-frames 256",
+    "in -s stations --announce-every 0s",
+  )
+
+  with_tool(() => {
+    refused = run_command("plan {arguments}")
+    expect refused.exit_code == 2 and refused.stdout == ""
+    expect refused == run_command("pack {arguments} -o out")
+  })
+}
+
+test "plan takes no output file" with scenarios {
+  with_tool(() => {
+    expect run_command("plan in -s stations -o out").exit_code == 2
+    expect read_file_bytes("out") is none
   })
 }

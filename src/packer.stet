@@ -1,9 +1,10 @@
 // Turns the bases' measurements into a broadcast.
 import crc
+import ./choice { Choice, Omitted }
 import ./frame
 import ./grid
 import ./measurement { Measurement, MeasurementSet, Signal }
-import ./message { Announcement, Batch, Instant, Message, Part, Slot }
+import ./message { Announcement, Batch, FrameCount, Instant, Message, Part, Slot }
 import ./plan { Radio }
 import ./station { Site }
 import ./times { Time }
@@ -28,9 +29,12 @@ pub data TooLarge { site: Site, time: Time }
 pub data Broadcast {
   bytes: List<u8> = [],
   frame_count: Int = 0,
-  drops: Map<Signal, Int> = Map(),  // How many instants each signal was dropped from.
+  instants: List<Summary> = [],  // One for each observation, in order.
   packings: ProofOnly<List<Packing>> = proof_only([]),
 }
+
+// What the user is told of one instant. Its frames don't include an announcement.
+pub data Summary { frame_count: FrameCount, omitted: Omitted }
 
 // How one observation is sent.
 pub data Packing { announcement: Announcement?, batch: Batch, parts: List<List<Measurement>> }
@@ -63,13 +67,8 @@ pub fn pack(observations: [Observation], settings: Settings) -> Broadcast fails 
     invariant are_packings_of(broadcast.packings, observations[..at], settings)
     invariant every known, _ in announced_at { announces(broadcast.packings, known) }
 
-    parts = plan.fit(measurements.items, settings.radio, settings.priority)
+    Choice { parts, omitted } = choice.choose(measurements.items, settings)
       else fail TooLarge { site, time }
-
-    sent = signals_in(parts.flat_map(part => part))
-    for signal in signals_in(measurements.items).difference(sent) {
-      broadcast.drops.increment(signal)
-    }
 
     var announcement: Announcement? = none
     if is_announcement_due(announced_at.get(site), time, settings.announce_every) {
@@ -80,6 +79,7 @@ pub fn pack(observations: [Observation], settings: Settings) -> Broadcast fails 
     instant = Instant { base: site.base(), time }
     batch = Batch { instant, tag: tag_of(parts), frame_count: parts.size }
     broadcast.send(Packing { announcement, batch, parts }, settings.radio)
+    broadcast.instants.push(Summary { frame_count: batch.frame_count, omitted })
   }
 
   broadcast
@@ -205,8 +205,4 @@ fn tag_of(parts: [List<Measurement>]) -> u32 {
   var tag = u32(0)
   for part in parts { tag = crc.crc32(tag, grid.encode(part)) }
   tag
-}
-
-fn signals_in(measurements: [Measurement]) -> Set<Signal> {
-  Set.of(measurements.map(each => each.cell.signal))
 }

@@ -1,3 +1,4 @@
+import ./reports
 import ./samples { in_order, messages_in, observed, site_at, sky }
 
 fn settings_for(frame_bytes: Int, max_frames: Int) -> Settings {
@@ -39,8 +40,8 @@ test "the frames hold the measurements, whatever order they came in" (
 
 test "dropped signals are counted by instant" {
   observations = [1, 2, 3, 3].map(signals => observed(site_at(1, 10), 0, sky(2, signals)))
-  expect pack(observations, settings_for(50, 2)).drops
-    == Map.of_pairs([(Signal(2), 3), (Signal(3), 2)])
+  expect reports.pack_summary(pack(observations, settings_for(50, 2))).lines()[1..]
+    == ["dropped signal 2 from 3 of 4 instants", "dropped signal 3 from 2 of 4 instants"]
 }
 
 test "an instant that can't fit is named" {

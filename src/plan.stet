@@ -163,6 +163,17 @@ fn split(measurements: [Measurement], radio: Radio) -> List<List<Measurement>>? 
   parts
 }
 
+// Returns how many frames it would take to send everything, with no limit on their number.
+pub fn frames_needed(measurements: [Measurement], frame_bytes: FrameBytes) -> Int {
+  var frames = 0, at = 0
+  while at < measurements.size {
+    at += count_that_fits(measurements[at..], frame_bytes)
+    frames += 1
+  }
+
+  frames
+}
+
 // Returns how many of the first measurements one frame can hold.
 fn count_that_fits(measurements: [Measurement], frame_bytes: FrameBytes) -> Int {
   require measurements.size >= 1

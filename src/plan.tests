@@ -57,6 +57,8 @@ test "no signal is dropped that could have been sent" (
 ) {
   measurements = in_order(cells.map(((satellite, signal)) => measured(satellite, signal)))
 
+  expect frames_needed(measurements, frame_bytes) == model_fewest_frames(measurements, frame_bytes)
+
   // The model adds signals from the best down, until one doesn't fit.
   var allowed = List<Int>(), expected = List<Measurement>()
   for signal in listed + [1, 2, 3, 4, 5, 6] {

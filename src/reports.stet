@@ -1,7 +1,7 @@
 // The CSV tables and summaries that the commands print. No cell can need quotes.
 import ./gaps { MaxAge, Span }
-import ./measurement { Measurement }
-import ./packer { Broadcast }
+import ./measurement { Measurement, Signal }
+import ./packer { Broadcast, Observation, Summary }
 import ./playback { Playback }
 import ./receiver { Outcome, Release }
 import ./times
@@ -63,17 +63,44 @@ type Seconds = Decimal(3)
 
 fn seconds(span: Span) -> Seconds { Seconds.units(span.to - span.from) }
 
-pub fn pack_summary(instant_count: Int, broadcast: Broadcast) -> Text {
-  instants = instant_count.with_noun("instant", "instants")
+pub fn pack_summary(broadcast: Broadcast) -> Text {
+  instants = broadcast.instants.size.with_noun("instant", "instants")
   frames = broadcast.frame_count.with_commas()
-  var lines = "packed {instants} into {frames} frames, {broadcast.bytes.size.with_commas()} bytes"
-  for signal in broadcast.drops.keys().sorted() {
-    lines.add(
-      "\ndropped signal {signal} from {broadcast.drops[signal].with_commas()} of {instants}"
-    )
+  total = "packed {instants} into {frames} frames, {broadcast.bytes.size.with_commas()} bytes"
+  ([total] + drop_lines(broadcast.instants)).join("\n")
+}
+
+pub fn plan_table(observations: [Observation], sent: [Summary], frames_needed: [Int]) -> Text {
+  require observations.size == sent.size == frames_needed.size
+
+  var rows = "time,station,frames,frames_needed,dropped_signals,held_signals,dropped_satellites\n"
+  for at, Observation { site, time, .. } in observations {
+    Summary { frame_count, omitted } = sent[at]
+    rows.add("{times.format(time)},{site.station},{frame_count},{frames_needed[at]},")
+    rows.add("{spaced(omitted.crowded_out)},{spaced(omitted.held)},{spaced(omitted.satellites)}\n")
   }
 
-  lines
+  rows
+}
+
+fn spaced<T: Shown>(numbers: [T]) -> Text { numbers.map(each => "{each}").join(" ") }
+
+pub fn plan_summary(sent: [Summary], frames_needed: [Int]) -> Text {
+  most = frames_needed.max() else panic("a table with no rows is refused")
+  advice = "everything fits in {most.with_noun("frame", "frames")} an instant"
+  (drop_lines(sent) + [advice]).join("\n")
+}
+
+fn drop_lines(sent: [Summary]) -> List<Text> {
+  var drops = Map<Signal, Int>()
+  for Summary { omitted, .. } in sent {
+    for signal in omitted.crowded_out { drops.increment(signal) }
+  }
+
+  instants = sent.size.with_noun("instant", "instants")
+  drops.keys()
+    .sorted()
+    .map(signal => "dropped signal {signal} from {drops[signal].with_commas()} of {instants}")
 }
 
 pub fn playback_summary(played: Playback) -> Text {

@@ -17,6 +17,10 @@ if [ -w /dev/full ]; then
   code=0
   "$PROGRAM" decode saved.bin > /dev/full || code=$?
   [ "$code" = 3 ]
+
+  code=0
+  "$PROGRAM" plan in.csv -s stations.csv > /dev/full || code=$?
+  [ "$code" = 3 ]
 fi
 
 # The measurements aren't replaced by their broadcast when they come by standard input.
