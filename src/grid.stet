@@ -12,6 +12,7 @@ import ./measurement { Cell, Cycles, Measurement, Meters, Reading, Satellite, Si
 pub const reading_bytes = 11
 const satellite_mask_bytes = 8
 const signal_mask_bytes = 4
+pub const fixed_bytes = satellite_mask_bytes + signal_mask_bytes
 
 // This is added to a phase's thousandths, so that the number sent is never negative.
 const phase_offset = 1 << 39

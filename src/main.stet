@@ -5,7 +5,7 @@ import system
 import ./frame
 import ./gaps { Span }
 import ./inputs
-import ./measurement { Signal }
+import ./measurement { SatelliteCount, Signal }
 import ./message { FrameCount }
 import ./packer { Broadcast, Observation }
 import ./plan { FrameBytes, Radio }
@@ -28,11 +28,12 @@ data Output {
 }
 
 data Pack {
-  stations: cli.File,              // the table of the stations' positions
-  frame_bytes: FrameBytes = 255,   // the size of the largest frame
-  max_frames: FrameCount = 8,      // the most frames for one instant
-  priority: List<Signal>,          // a signal to keep before the others, best first
-  announce_every: Interval = 10s,  // how often a position is sent
+  stations: cli.File,               // the table of the stations' positions
+  frame_bytes: FrameBytes = 255,    // the size of the largest frame
+  max_frames: FrameCount = 8,       // the most frames for one instant
+  priority: List<Signal>,           // a signal to keep before the others, best first
+  announce_every: Interval = 10s,   // how often a position is sent
+  min_satellites: SatelliteCount?,  // leave satellites out if need be, but send this many
 }
 
 data Decode {
@@ -124,15 +125,23 @@ fn pack_tables(measurements: cli.FileOrDash, options: Pack) -> (List<Observation
     radio,
     priority: options.priority,
     announce_every: options.announce_every,
+    min_satellites: options.min_satellites,
   }
 
   broadcast = packer.pack(observations, settings) catch e {
-    fail :refused(
-      "station {e.site.station} at {times.format(e.time)}: even the best signal doesn't fit, so raise --frame-bytes or --max-frames"
-    )
+    fail :refused("station {e.site.station} at {times.format(e.time)}: {why_too_large(settings)}")
   }
 
   (observations, broadcast)
+}
+
+fn why_too_large(settings: packer.Settings) -> Text {
+  if settings.min_satellites is none {
+    return "even the best signal doesn't fit, so raise --frame-bytes or --max-frames"
+  }
+
+  room = plan.satellites_that_fit(settings.radio).with_noun("satellite", "satellites")
+  "the best signal fits for only {room}, so raise --frame-bytes or --max-frames, or lower --min-satellites"
 }
 
 fn decode(broadcast: [u8], options: Decode) -> u8 fails Failure {

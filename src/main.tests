@@ -796,6 +796,9 @@ test "plan refuses what pack does, and prints no rows" with scenarios {
     "stations -s stations",
     "in -s in",
     "in -s stations --frame-bytes 50 --max-frames 3",
+    "in -s stations --frame-bytes 50 --max-frames 3 --min-satellites 4",
+    "in -s stations --min-satellites 0",
+    "in -s stations --min-satellites 65",
     "in -s stations --max-frames 256",
     "in -s stations --announce-every 0s",
   )
@@ -811,5 +814,51 @@ test "plan takes no output file" with scenarios {
   with_tool(() => {
     expect run_command("plan in -s stations -o out").exit_code == 2
     expect read_file_bytes("out") is none
+  })
+}
+
+// A frame of 72 bytes has room for three of these satellites.
+fn crowded_sky() -> List<Text> {
+  later = [(3, 1, 30), (9, 1, 44), (12, 1, 48), (20, 1, 46)]
+  instant_rows("00.000", 17, [(3, 1, 40), (7, 1, 45), (9, 1, 40), (12, 1, 48), (20, 1, 35)])
+    + instant_rows("00.000", 17, [(20, 2, 55), (30, 2, 60)])
+    + instant_rows("01.000", 17, later)
+    + instant_rows("03.000", 17, later)
+    + instant_rows("04.000", 17, every_pair([3, 9], [1]))
+}
+
+const one_small_frame = "in -s stations --frame-bytes 72 --max-frames 1"
+
+test "the weakest satellites are left out, and then the highest numbers" with scenarios {
+  options = "{one_small_frame} --min-satellites {each(1, 3)}"
+  drops = "dropped signal 2 from 1 of 4 instants\ndropped satellites from 3 of 4 instants\n"
+  with_tool(() => {
+    write_tables(crowded_sky())
+    expect run_command("plan {options}") == CommandResult {
+      exit_code: 1,
+      stdout: planned([
+        "00.000Z,17,1,3,2,,9 20",
+        "01.000Z,17,1,2,,,3",
+        "03.000Z,17,1,2,,,3",
+        "04.000Z,17,1,1,,,",
+      ]),
+      stderr: "{drops}everything fits in 3 frames an instant\n",
+    }
+
+    expect run_command("pack {options} -o out")
+      == CommandResult { stderr: "packed 4 instants into 5 frames, 308 bytes\n{drops}" }
+  })
+}
+
+test "too few satellites refuse the table, but only where some must be left out" with scenarios {
+  with_tool(() => {
+    write_tables(crowded_sky())
+    expect run_command("plan {one_small_frame} --min-satellites 4") == refusal(
+      "station 17 at 2027-01-07T08:00:00.000Z: the best signal fits for only 3 satellites, so raise --frame-bytes or --max-frames, or lower --min-satellites"
+    )
+
+    write_tables(instant_rows("00", 17, every_pair([3, 7, 9], [1, 2])))
+    expect run_command("plan {one_small_frame} --min-satellites 64").stdout
+      == planned(["00.000Z,17,1,2,2,,"])
   })
 }

@@ -5,6 +5,7 @@ pub const signal_count = 32
 
 pub type Satellite = distinct Int where 1 <= Int(it) <= satellite_count, "must be 1 to 64"
 pub type Signal = distinct Int where 1 <= Int(it) <= signal_count, "must be 1 to 32"
+pub type SatelliteCount = Int where 1 <= it <= satellite_count
 
 pub type Meters = Decimal(3)
 pub type Cycles = Decimal(3)

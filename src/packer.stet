@@ -3,13 +3,18 @@ import crc
 import ./choice { Choice, Omitted }
 import ./frame
 import ./grid
-import ./measurement { Measurement, MeasurementSet, Signal }
+import ./measurement { Measurement, MeasurementSet, SatelliteCount, Signal }
 import ./message { Announcement, Batch, FrameCount, Instant, Message, Part, Slot }
 import ./plan { Radio }
 import ./station { Site }
 import ./times { Time }
 
-pub data Settings { radio: Radio, priority: List<Signal>, announce_every: Duration }
+pub data Settings {
+  radio: Radio,
+  priority: List<Signal>,
+  announce_every: Duration,
+  min_satellites: SatelliteCount? = none,  // With none, no satellite may be left out.
+}
 
 // What one base measured at one time.
 pub data Observation { site: Site, time: Time, measurements: MeasurementSet }
@@ -23,7 +28,7 @@ pub spec fn are_unambiguous(observations: [Observation]) -> Bool {
   }
 }
 
-// Even the observation's best signal takes more frames than the radio allows.
+// Even the observation's best signal doesn't fit, for as few satellites as the settings allow.
 pub data TooLarge { site: Site, time: Time }
 
 pub data Broadcast {

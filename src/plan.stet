@@ -128,7 +128,7 @@ spec fn ranked_above(
 }
 
 // Fills each frame in turn. Returns none if that takes too many.
-fn split(measurements: [Measurement], radio: Radio) -> List<List<Measurement>>? {
+pub fn split(measurements: [Measurement], radio: Radio) -> List<List<Measurement>>? {
   claim if result is some(parts) {
     is_within_limits(parts, radio) and parts.flat_map(part => part) == measurements
   }
@@ -161,6 +161,16 @@ fn split(measurements: [Measurement], radio: Radio) -> List<List<Measurement>>? 
   }
 
   parts
+}
+
+// Returns how many satellites the radio can carry, with one signal each.
+pub fn satellites_that_fit(radio: Radio) -> Int {
+  radio.max_frames * satellites_per_frame(radio.frame_bytes)
+}
+
+// Each takes its reading, and one bit of the cell mask.
+fn satellites_per_frame(frame_bytes: FrameBytes) -> Int {
+  8 * (frame_bytes - header_bytes - grid.fixed_bytes) / (8 * grid.reading_bytes + 1)
 }
 
 // Returns how many frames it would take to send everything, with no limit on their number.

@@ -77,3 +77,9 @@ test "no signal is dropped that could have been sent" (
   expect parts.size == model_fewest_frames(expected, frame_bytes)
   expect parts.all(part => model_frame_size(part) <= frame_bytes)
 }
+
+test "a frame holds just so many satellites of one signal" {
+  radio = Radio { frame_bytes: each(50..750), max_frames: 1 }
+  room = satellites_that_fit(radio)
+  expect model_frame_size(sky(room, 1)) <= radio.frame_bytes < model_frame_size(sky(room + 1, 1))
+}

@@ -98,9 +98,16 @@ fn drop_lines(sent: [Summary]) -> List<Text> {
   }
 
   instants = sent.size.with_noun("instant", "instants")
-  drops.keys()
+  var lines = drops.keys()
     .sorted()
     .map(signal => "dropped signal {signal} from {drops[signal].with_commas()} of {instants}")
+
+  thinned = sent.count(each => not each.omitted.satellites.is_empty())
+  if thinned > 0 {
+    lines.push("dropped satellites from {thinned.with_commas()} of {instants}")
+  }
+
+  lines
 }
 
 pub fn playback_summary(played: Playback) -> Text {
