@@ -34,6 +34,7 @@ data Pack {
   priority: List<Signal>,           // a signal to keep before the others, best first
   announce_every: Interval = 10s,   // how often a position is sent
   min_satellites: SatelliteCount?,  // leave satellites out if need be, but send this many
+  hold: Interval?,                  // how long a signal stays out once it's crowded out
 }
 
 data Decode {
@@ -126,6 +127,7 @@ fn pack_tables(measurements: cli.FileOrDash, options: Pack) -> (List<Observation
     priority: options.priority,
     announce_every: options.announce_every,
     min_satellites: options.min_satellites,
+    hold: options.hold,
   }
 
   broadcast = packer.pack(observations, settings) catch e {

@@ -801,6 +801,8 @@ test "plan refuses what pack does, and prints no rows" with scenarios {
     "in -s stations --min-satellites 65",
     "in -s stations --max-frames 256",
     "in -s stations --announce-every 0s",
+    "in -s stations --hold 0s",
+    "in -s stations --hold 1500us",
   )
 
   with_tool(() => {
@@ -860,5 +862,82 @@ test "too few satellites refuse the table, but only where some must be left out"
     write_tables(instant_rows("00", 17, every_pair([3, 7, 9], [1, 2])))
     expect run_command("plan {one_small_frame} --min-satellites 64").stdout
       == planned(["00.000Z,17,1,2,2,,"])
+  })
+}
+
+test "a hold keeps the satellites of the previous instant, if that was recent" with scenarios {
+  options = "{one_small_frame} --min-satellites 3 --hold 2s"
+  rows = crowded_sky()
+  with_tool(() => {
+    write_tables(rows)
+    shown = run_command("plan {options}")
+    expect shown.exit_code == 1
+    expect shown.stdout == planned([
+      "00.000Z,17,1,3,2,,9 20",
+      "01.000Z,17,1,2,,,9",
+      "03.000Z,17,1,2,,,3",
+      "04.000Z,17,1,1,,,",
+    ])
+
+    packed = run_command("pack {options} -o out")
+    expect packed.exit_code == 0 and packed.stdout == ""
+    expect packed.stderr.lines().last() == "dropped satellites from 3 of 4 instants"
+
+    sent = [0, 1, 3, 7, 9, 10, 12, 13, 14, 15, 16].map(at => "{rows[at]},{morning_position}\n")
+    expect run_command("decode out") == CommandResult {
+      stdout: reports.measurements_header + sent.join(""),
+      stderr: "released 4 of 4 instants\n",
+    }
+  })
+}
+
+test "a signal waits from the last time that its own station crowded it out" with scenarios {
+  (few, many) = (every_pair([3, 7], [1, 2]), every_pair([3, 7, 9], [1, 2]))
+  command = "plan in -s stations --frame-bytes 83 --hold 3s"
+  with_tool(() => {
+    write_tables(
+      ["00", "02", "05.999", "06"].flat_map(seconds => instant_rows(seconds, 17, few))
+        + ["01", "03"].flat_map(seconds => instant_rows(seconds, 17, many))
+        + instant_rows("02", 18, few)
+    )
+
+    expect run_command("{command} --max-frames 1") == CommandResult {
+      exit_code: 1,
+      stdout: planned([
+        "00.000Z,17,1,1,,,", "01.000Z,17,1,2,2,,", "02.000Z,17,1,1,,2,", "02.000Z,18,1,1,,,",
+        "03.000Z,17,1,2,2,,", "05.999Z,17,1,1,,2,", "06.000Z,17,1,1,,,",
+      ]),
+      stderr: "dropped signal 2 from 4 of 7 instants\neverything fits in 2 frames an instant\n",
+    }
+
+    expect run_command("{command} --max-frames 2") == CommandResult {
+      stdout: planned([
+        "00.000Z,17,1,1,,,", "01.000Z,17,2,2,,,", "02.000Z,17,1,1,,,", "02.000Z,18,1,1,,,",
+        "03.000Z,17,2,2,,,", "05.999Z,17,1,1,,,", "06.000Z,17,1,1,,,",
+      ]),
+      stderr: "everything fits in 2 frames an instant\n",
+    }
+  })
+}
+
+test "a waiting signal holds back those below it, unless it's the best or absent" with scenarios {
+  with_tool(() => {
+    write_tables(
+      instant_rows("00", 17, every_pair([3, 7], [1, 5]))
+        + instant_rows("01", 17, every_pair([3], [1, 2, 5]))
+        + instant_rows("02", 17, every_pair([3], [2, 5]))
+        + instant_rows("03", 17, every_pair([3], [1, 2]))
+        + instant_rows("04", 17, every_pair([3], [1, 2, 5, 7]))
+    )
+
+    shown = run_command("plan {one_small_frame} -p 5 --hold {each("10s", "100000000h")}")
+    expect shown.exit_code == 1
+    expect shown.stdout == planned([
+      "00.000Z,17,1,2,1,,",
+      "01.000Z,17,1,1,,1 2,",
+      "02.000Z,17,1,1,,,",
+      "03.000Z,17,1,1,,,",
+      "04.000Z,17,1,2,7,1 2,",
+    ])
   })
 }

@@ -3,6 +3,7 @@ import crc
 import ./choice { Choice, Omitted }
 import ./frame
 import ./grid
+import ./holds { Holds }
 import ./measurement { Measurement, MeasurementSet, SatelliteCount, Signal }
 import ./message { Announcement, Batch, FrameCount, Instant, Message, Part, Slot }
 import ./plan { Radio }
@@ -14,6 +15,7 @@ pub data Settings {
   priority: List<Signal>,
   announce_every: Duration,
   min_satellites: SatelliteCount? = none,  // With none, no satellite may be left out.
+  hold: Duration? = none,
 }
 
 // What one base measured at one time.
@@ -67,13 +69,16 @@ pub fn pack(observations: [Observation], settings: Settings) -> Broadcast fails 
 
   claim before Broadcast.add(_, bytes) { bytes.size <= settings.radio.frame_bytes }
 
-  var broadcast = Broadcast {}, announced_at = Map<Site, Time>()
+  var broadcast = Broadcast {}, announced_at = Map<Site, Time>(), history = Holds.new(settings.hold)
   for at, Observation { site, time, measurements } in observations {
     invariant are_packings_of(broadcast.packings, observations[..at], settings)
     invariant every known, _ in announced_at { announces(broadcast.packings, known) }
 
-    Choice { parts, omitted } = choice.choose(measurements.items, settings)
+    chosen = choice.choose(measurements.items, settings, history.recent(site.station, time))
       else fail TooLarge { site, time }
+
+    history.record(site.station, time, chosen)
+    Choice { parts, omitted } = take chosen
 
     var announcement: Announcement? = none
     if is_announcement_due(announced_at.get(site), time, settings.announce_every) {

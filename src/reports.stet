@@ -95,6 +95,7 @@ fn drop_lines(sent: [Summary]) -> List<Text> {
   var drops = Map<Signal, Int>()
   for Summary { omitted, .. } in sent {
     for signal in omitted.crowded_out { drops.increment(signal) }
+    for signal in omitted.held { drops.increment(signal) }
   }
 
   instants = sent.size.with_noun("instant", "instants")
