@@ -4,6 +4,7 @@ import server/scenarios {
   CommandResult, check_all_or_nothing, main_host, read_file, read_file_bytes, run_command,
   start_command, write_file,
 }
+import ./narrow_model
 import ./samples
 
 const stations_table: [u8] = embed "../examples/stations.csv"
@@ -939,5 +940,91 @@ test "a waiting signal holds back those below it, unless it's the best or absent
       "03.000Z,17,1,1,,,",
       "04.000Z,17,1,2,7,1 2,",
     ])
+  })
+}
+
+// Two stations' skies come and go, and strengths often tie.
+fn drawn_instants(edit rng: random.Rng) -> List<narrow_model.Instant> {
+  var instants = List<narrow_model.Instant>()
+  for at in 0..24 {
+    var rows = List<narrow_model.Row>()
+    density = rng.below(6)
+    for satellite in [1, 2, 3, 9, 10, 11, 20, 33, 63, 64] {
+      for signal in [1, 2, 10, 32] {
+        strength = [0, 40, 41, 255][rng.below(4)]
+        if rng.below(8) < density { rows.push(narrow_model.Row { satellite, signal, strength }) }
+      }
+    }
+
+    if not rows.is_empty() {
+      instants.push(narrow_model.Instant { time: at / 2, station: 9 + at % 2, rows })
+    }
+  }
+
+  instants
+}
+
+fn drawn_options(edit rng: random.Rng) -> narrow_model.Options {
+  narrow_model.Options {
+    frame_bytes: 50 + rng.below(60),
+    max_frames: 1 + rng.below(3),
+    priority: List.filled_by(rng.below(4), _ => [1, 2, 7, 10, 32][rng.below(5)]),
+    min_satellites: if rng.below(6) == 0 { none } else { 1 + rng.below(3) },
+    hold_ms: rng.below(5),
+  }
+}
+
+fn as_arguments(options: narrow_model.Options) -> Text {
+  var words = "in -s stations --frame-bytes {options.frame_bytes} --max-frames {options.max_frames}"
+  for signal in options.priority { words.add(" -p {signal}") }
+  if options.min_satellites is some(fewest) { words.add(" --min-satellites {fewest}") }
+  if options.hold_ms > 0 { words.add(" --hold {options.hold_ms}ms") }
+  words
+}
+
+fn as_decoded(instant: narrow_model.Instant, rows: [narrow_model.Row]) -> Text {
+  origin = "{stamp(instant.time)},{instant.station}"
+  rows
+    .map(
+      row => "{origin},{row.satellite},{row.signal},0.000,0.000,{row.strength},1.0000,2.0000,3.0000\n"
+    )
+    .join("")
+}
+
+fn as_planned(outcome: narrow_model.Outcome, options: narrow_model.Options) -> Text {
+  narrow_model.Instant { time, station: number, rows } = outcome.instant
+  frames = "{narrow_model.frames(outcome.sent, options)},{narrow_model.frames(rows, options)}"
+  lists = [outcome.crowded_out, outcome.held, outcome.dropped_satellites].map(
+    list => list.sorted().map(each => "{each}").join(" ")
+  )
+
+  "{stamp(time)},{number},{frames},{lists.join(",")}\n"
+}
+
+test "plan and pack both follow the plain model of a narrow radio" (seed: u64) with scenarios {
+  var rng = random.new(seed)
+  instants = drawn_instants(edit rng)
+  options = drawn_options(edit rng)
+  header = reports.measurements_header
+  with_tool(() => {
+    write_file("stations", "station,x,y,z\n9,1,2,3\n10,1,2,3\n")
+    write_file("in", header + instants.reversed().map(each => as_decoded(each, each.rows)).join(""))
+    shown = run_command("plan {as_arguments(options)}")
+    packed = run_command("pack {as_arguments(options)} -o out")
+    expected = narrow_model.outcomes(instants, options) catch refused {
+      expect shown == packed and shown.exit_code == 2
+      expect shown.stderr.starts_with("paver: station {refused.station} at {stamp(refused.time)}: ")
+      return
+    }
+
+    expect shown.stdout == plan_header + expected.map(each => as_planned(each, options)).join("")
+    expect shown.exit_code
+      == if expected.all(each => each.sent == each.instant.rows) { 0 } else { 1 }
+    expect packed.exit_code == 0
+    drops = packed.stderr.lines()[1..]
+    expect shown.stderr.lines().size == drops.size + 1
+      and shown.stderr.lines()[..drops.size] == drops
+    expect run_command("decode out").stdout
+      == header + expected.map(each => as_decoded(each.instant, each.sent)).join("")
   })
 }
