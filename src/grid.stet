@@ -110,6 +110,14 @@ pub proof fn size_of_one(measurements: [Measurement]) {
   filter_all(candidate_cells(measurements), cell => measurements.map(each => each.cell).has(cell))
 }
 
+pub proof fn size_of_one_signal(measurements: [Measurement]) {
+  require are_in_order(measurements), measurement.share_a_signal(measurements)
+  claim size_of(measurements) == 12 + (measurements.size + 7) / 8 + 11 * measurements.size
+
+  masks_give_cells(measurements)
+  filter_all(candidate_cells(measurements), cell => measurements.map(each => each.cell).has(cell))
+}
+
 // Whether the bytes are a grid of these measurements.
 pub spec fn holds(bytes: [u8], sent: [Measurement]) -> Bool {
   opaque

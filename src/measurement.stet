@@ -32,6 +32,12 @@ pub spec fn are_in_order(measurements: [Measurement]) -> Bool {
   }
 }
 
+pub spec fn share_a_signal(measurements: [Measurement]) -> Bool {
+  every a in measurements {
+    every b in measurements { a.cell.signal == b.cell.signal }
+  }
+}
+
 // One instant's measurements.
 pub type MeasurementSet { pub readonly items: List<Measurement> = [] }
   claim are_in_order(@items)

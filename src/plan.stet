@@ -109,6 +109,11 @@ pub spec fn is_within_limits(parts: [List<Measurement>], radio: Radio) -> Bool {
     and every part in parts { header_bytes + grid.size_of(part) <= radio.frame_bytes }
 }
 
+// Whether the radio can carry all of the measurements, however the frames are cut.
+pub spec fn fits(measurements: [Measurement], radio: Radio) -> Bool {
+  any cut: List<List<Measurement>> { is_way_to_send(measurements, cut, radio) }
+}
+
 spec fn is_way_to_send(
   measurements: [Measurement],
   cut: [List<Measurement>],
@@ -137,9 +142,7 @@ pub fn split(measurements: [Measurement], radio: Radio) -> List<List<Measurement
     every part in parts { are_in_order(part) }
   }
 
-  claim every cut: List<List<Measurement>> {
-    if is_way_to_send(measurements, cut, radio) { result is not none }
-  }
+  claim (result is not none) == fits(measurements, radio)
 
   var parts = List<List<Measurement>>(), at = 0
   while at < measurements.size {
@@ -175,9 +178,38 @@ fn satellites_per_frame(frame_bytes: FrameBytes) -> Int {
 
 // Returns how many frames it would take to send everything, with no limit on their number.
 pub fn frames_needed(measurements: [Measurement], frame_bytes: FrameBytes) -> Int {
+  claim every radio: Radio {
+    if radio.frame_bytes == frame_bytes {
+      fits(measurements, radio) == (result <= radio.max_frames)
+    }
+  }
+
   var frames = 0, at = 0
+  spec var parts = List<List<Measurement>>()
   while at < measurements.size {
-    at += count_that_fits(measurements[at..], frame_bytes)
+    invariant parts.size == frames and parts.flat_map(part => part) == measurements[..at]
+    invariant every part in parts { header_bytes + grid.size_of(part) <= frame_bytes }
+    invariant every radio: Radio {
+      every cut: List<List<Measurement>> {
+        if radio.frame_bytes == frame_bytes and is_way_to_send(measurements, cut, radio) {
+          frames <= cut.size and sent_after(frames, cut) <= at
+        }
+      }
+    }
+
+    count = count_that_fits(measurements[at..], frame_bytes)
+    prove every radio: Radio {
+      every cut: List<List<Measurement>> {
+        if radio.frame_bytes == frame_bytes and is_way_to_send(measurements, cut, radio) {
+          frames < cut.size and sent_after(frames + 1, cut) <= at + count
+        }
+      }
+    } by {
+      filling_stays_ahead(measurements, cut, radio, frames, at, count)
+    }
+
+    spec parts = parts + [measurements[at..][..count]]
+    at += count
     frames += 1
   }
 
