@@ -1,7 +1,9 @@
 // Chooses what one instant sends, and says what that leaves out.
-import ./measurement { Measurement, Satellite, Signal }
+part proofs/choice
+
+import ./measurement { Cell, Measurement, Satellite, Signal, are_in_order }
 import ./packer { Settings }
-import ./plan
+import ./plan { rank_of }
 
 // What an instant leaves out, and why. Each list is in rising order.
 pub data Omitted {
@@ -24,17 +26,48 @@ pub data Recent {
 
 // Returns none if the instant has to be refused.
 pub fn choose(measurements: [Measurement], settings: Settings, recent: Recent) -> Choice? {
+  proved require are_in_order(measurements)
+  claim if result is some(chosen) {
+    chosen.is_sound(measurements, settings) and chosen.heeds(recent, measurements, settings)
+  } else {
+    is_too_large(measurements, settings)
+  }
+
+  claim never panics
+  claim terminates
+
   Settings { radio, priority, .. } = settings
   var parts = plan.fit(measurements, radio, priority)
     else return with_fewer_satellites(measurements, settings, recent)
 
   fitting = parts.flat_map(part => part)
+  proof best_fit_omits_the_crowded_out(parts, measurements, settings)
   var omitted = Omitted { crowded_out: missing_signals(measurements, fitting) }
   if first_waiting(fitting, priority, recent.waiting) is some(first) {
     cutoff = plan.rank(first, priority)
     kept = fitting.filter(each => plan.rank(each.cell.signal, priority) < cutoff)
+    proof plan.fewer_still_fit(
+      fitting,
+      each => plan.rank(each.cell.signal, priority) < cutoff,
+      radio,
+    )
     parts = plan.split(kept, radio) else panic("fewer measurements take no more frames")
     omitted.held = missing_signals(fitting, kept)
+    prove omitted.held.has(first) and not kept.is_empty() and are_in_order(kept)
+    prove every signal: Signal {
+      omitted.held.has(signal)
+        == (has_signal(fitting, signal) and rank_of(signal, priority) >= cutoff)
+    }
+
+    prove every each: Measurement {
+      kept.has(each) == (measurements.has(each) and not omitted.covers(each.cell))
+    }
+  }
+
+  prove every signal: Signal {
+    omitted.held.has(signal) == is_held(signal, measurements, settings, recent.waiting)
+  } by {
+    only_what_fits_holds_back(signal, fitting, measurements, settings, recent.waiting)
   }
 
   Choice { parts, omitted }
@@ -42,6 +75,13 @@ pub fn choose(measurements: [Measurement], settings: Settings, recent: Recent) -
 
 // Goes down the measurements' own signals, from the second best.
 fn first_waiting(measurements: [Measurement], priority: [Signal], waiting: [Signal]) -> Signal? {
+  claim if result is some(first) { holds_back(first, measurements, priority, waiting) }
+  claim every other: Signal {
+    if holds_back(other, measurements, priority, waiting) {
+      result is some(first) and rank_of(first, priority) <= rank_of(other, priority)
+    }
+  }
+
   if waiting.is_empty() { return none }
 
   best = try best_signal(measurements, priority)
@@ -57,36 +97,239 @@ fn with_fewer_satellites(
   settings: Settings,
   recent: Recent,
 ) -> Choice? {
+  proved require are_in_order(measurements)
+  proved require plan.omits_nothing_that_fits([], measurements, settings.radio, settings.priority)
+  claim if result is some(chosen) {
+    chosen.is_sound(measurements, settings) and chosen.heeds(recent, measurements, settings)
+  } else {
+    is_too_large(measurements, settings)
+  }
+
   room = plan.satellites_that_fit(settings.radio)
+  proof no_more_satellites_fit(settings.radio)
   if room < try settings.min_satellites { return none }
 
   best = try best_signal(measurements, settings.priority)
-  ranked = measurements
-    .filter(each => each.cell.signal == best)
-    .sorted_by(each => satellite_rank(each, recent))
-  kept = ranked[..room].sorted_by(each => each.cell.satellite)
-  omitted = Omitted {
-    crowded_out: missing_signals(measurements, kept),
-    satellites: ranked[room..].map(each => each.cell.satellite).sorted(),
+  proof nothing_fits(best, measurements, settings)
+  (kept, satellites) =
+    keep_satellites(measurements.filter(each => each.cell.signal == best), room, recent.satellites)
+
+  proof plan.one_signal_fits(kept, settings.radio)
+  parts = plan.split(kept, settings.radio) else panic("that many satellites fit")
+  omitted = Omitted { crowded_out: missing_signals(measurements, kept), satellites }
+  prove kept[0].cell.signal == best
+  prove every signal: Signal {
+    omitted.crowded_out.has(signal) == (has_signal(measurements, signal) and signal != best)
   }
 
-  Choice { parts: plan.split(kept, settings.radio) else panic("that many satellites fit"), omitted }
+  prove every each: Measurement {
+    kept.has(each) == (measurements.has(each) and not omitted.covers(each.cell))
+  }
+
+  prove every signal: Signal { not is_held(signal, measurements, settings, recent.waiting) }
+  prove Choice { parts, omitted }.must_omit_satellites(measurements, settings)
+  Choice { parts, omitted }
+}
+
+// Given one signal's measurements, returns those that rank highest, and the other satellites.
+fn keep_satellites(
+  offered: [Measurement],
+  count: Size,
+  previous: [Satellite],
+) -> (List<Measurement>, List<Satellite>) {
+  proved require are_in_order(offered), measurement.share_a_signal(offered), count < offered.size
+  claim result.0.size == count and are_in_order(result.0) and not result.1.is_empty()
+  claim every each: Measurement {
+    result.0.has(each) == (offered.has(each) and not result.1.has(each.cell.satellite))
+  }
+
+  claim every satellite in result.1 {
+    any each in offered { each.cell.satellite == satellite }
+  }
+
+  claim every kept in result.0 {
+    every each in offered { result.0.has(each) or outranks(kept, each, previous) }
+  }
+
+  prove offered.all_distinct(each => each.cell.satellite)
+  ranked = offered.sorted_by(
+    each => (
+      not previous.has(each.cell.satellite),
+      -Int(each.reading.strength),
+      each.cell.satellite,
+    )
+  )
+
+  prove ranked.all_distinct(each => each.cell.satellite)
+  prove every j in count..ranked.size {
+    every i in 0..count { outranks(ranked[i], ranked[j], previous) }
+  }
+
+  kept = ranked[..count].sorted_by(each => each.cell.satellite)
+  prove kept.all_distinct(each => each.cell.satellite)
+  (kept, ranked[count..].map(each => each.cell.satellite).sorted())
 }
 
 fn best_signal(measurements: [Measurement], priority: [Signal]) -> Signal? {
+  claim (result is none) == measurements.is_empty()
+  claim every signal: Signal {
+    is_best(signal, measurements, priority) == (result == signal)
+  }
+
   measurements.min_by(each => plan.rank(each.cell.signal, priority))?.cell.signal
 }
 
-// The satellites with the lowest ranks are sent.
-fn satellite_rank(measured: Measurement, recent: Recent) -> (Bool, Int, Int) {
-  is_new = not recent.satellites.has(measured.cell.satellite)
-  (is_new, -Int(measured.reading.strength), Int(measured.cell.satellite))
-}
-
 fn missing_signals(offered: [Measurement], kept: [Measurement]) -> List<Signal> {
+  claim every signal: Signal {
+    result.has(signal) == (has_signal(offered, signal) and not has_signal(kept, signal))
+  }
+
   signals_in(offered).difference(signals_in(kept)).keys().sorted()
 }
 
 fn signals_in(measurements: [Measurement]) -> Set<Signal> {
   Set.of(measurements.map(each => each.cell.signal))
+}
+
+// ## What the claims mean
+
+// Whether the frames carry just what isn't listed as omitted, and what's listed for lack of room
+// really has none.
+pub spec fn Choice.is_sound(self, measurements: [Measurement], settings: Settings) -> Bool {
+  opaque
+  plan.is_within_limits(@parts, settings.radio)
+    and not @sent().is_empty()
+    and are_in_order(@sent())
+    and (every part in @parts { are_in_order(part) })
+    and (every each: Measurement {
+      @sent().has(each) == (measurements.has(each) and not @omitted.covers(each.cell))
+    })
+    and (every signal: Signal {
+      @omitted.crowded_out.has(signal) == is_crowded_out(signal, measurements, settings)
+    })
+    and if @omitted.satellites.is_empty() {
+      not @omitted.held.is_empty()
+        or plan.is_best_fit(@parts, measurements, settings.radio, settings.priority)
+    } else {
+      @must_omit_satellites(measurements, settings)
+    }
+}
+
+pub spec fn Choice.sent(self) -> List<Measurement> { @parts.flat_map(part => part) }
+
+pub spec fn Omitted.covers(self, cell: Cell) -> Bool {
+  @crowded_out.has(cell.signal) or @held.has(cell.signal) or @satellites.has(cell.satellite)
+}
+
+// Whether the best signal doesn't fit alone, and is sent for enough satellites and all that fit.
+spec fn Choice.must_omit_satellites(self, measurements: [Measurement], settings: Settings) -> Bool {
+  plan.omits_nothing_that_fits([], measurements, settings.radio, settings.priority)
+    and (settings.min_satellites is some(fewest) and @sent().size >= fewest)
+    and carries_at_most(@sent().size, settings.radio)
+    and every satellite in @omitted.satellites {
+      any each in measurements {
+        each.cell.satellite == satellite
+          and is_best(each.cell.signal, measurements, settings.priority)
+      }
+    }
+}
+
+// Whether the best signal doesn't fit, either whole or for as few satellites as are allowed.
+pub spec fn is_too_large(measurements: [Measurement], settings: Settings) -> Bool {
+  opaque
+  plan.omits_nothing_that_fits([], measurements, settings.radio, settings.priority)
+    and if settings.min_satellites is some(fewest) and not measurements.is_empty() {
+      carries_at_most(fewest - 1, settings.radio)
+    }
+}
+
+// Whether no signal fits for more satellites than these.
+spec fn carries_at_most(satellites: Int, radio: plan.Radio) -> Bool {
+  opaque
+  every more: List<Measurement> {
+    if are_in_order(more) and measurement.share_a_signal(more) and more.size > satellites {
+      not plan.fits(more, radio)
+    }
+  }
+}
+
+// Whether just the right signals are held, and the satellites that are left out rank last.
+pub spec fn Choice.heeds(
+  self,
+  recent: Recent,
+  measurements: [Measurement],
+  settings: Settings,
+) -> Bool {
+  opaque
+  (every signal: Signal {
+    @omitted.held.has(signal) == is_held(signal, measurements, settings, recent.waiting)
+  })
+    and every kept in @sent() {
+      every lost in measurements {
+        if lost.cell.signal == kept.cell.signal and @omitted.satellites.has(lost.cell.satellite) {
+          outranks(kept, lost, recent.satellites)
+        }
+      }
+    }
+}
+
+spec fn outranks(a: Measurement, b: Measurement, previous: [Satellite]) -> Bool {
+  if previous.has(a.cell.satellite) != previous.has(b.cell.satellite) {
+    previous.has(a.cell.satellite)
+  } else if a.reading.strength != b.reading.strength {
+    a.reading.strength > b.reading.strength
+  } else {
+    a.cell.satellite < b.cell.satellite
+  }
+}
+
+pub spec fn has_signal(measurements: [Measurement], signal: Signal) -> Bool {
+  any each in measurements { each.cell.signal == signal }
+}
+
+pub spec fn is_best(signal: Signal, measurements: [Measurement], priority: [Signal]) -> Bool {
+  has_signal(measurements, signal) and every each in measurements {
+    rank_of(signal, priority) <= rank_of(each.cell.signal, priority)
+  }
+}
+
+// Whether the signal doesn't fit along with the better ones. The best only loses satellites.
+pub spec fn is_crowded_out(
+  signal: Signal,
+  measurements: [Measurement],
+  settings: Settings,
+) -> Bool {
+  opaque
+  Settings { radio, priority, .. } = settings
+  has_signal(measurements, signal)
+    and not is_best(signal, measurements, priority)
+    and not plan.fits(
+      plan.ranked_above(rank_of(signal, priority) + 1, measurements, priority),
+      radio,
+    )
+}
+
+spec fn is_held(
+  signal: Signal,
+  measurements: [Measurement],
+  settings: Settings,
+  waiting: [Signal],
+) -> Bool {
+  has_signal(measurements, signal)
+    and not is_crowded_out(signal, measurements, settings)
+    and any other: Signal {
+      holds_back(other, measurements, settings.priority, waiting)
+        and rank_of(other, settings.priority) <= rank_of(signal, settings.priority)
+    }
+}
+
+spec fn holds_back(
+  signal: Signal,
+  measurements: [Measurement],
+  priority: [Signal],
+  waiting: [Signal],
+) -> Bool {
+  waiting.has(signal)
+    and has_signal(measurements, signal)
+    and not is_best(signal, measurements, priority)
 }

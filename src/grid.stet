@@ -114,6 +114,18 @@ pub proof fn size_of_one_signal(measurements: [Measurement]) {
   require are_in_order(measurements), measurement.share_a_signal(measurements)
   claim size_of(measurements) == 12 + (measurements.size + 7) / 8 + 11 * measurements.size
 
+  prove every cell in candidate_cells(measurements) {
+    any each in measurements { each.cell.satellite == cell.satellite }
+  }
+
+  prove every cell in candidate_cells(measurements) {
+    every each in measurements { each.cell.signal == cell.signal }
+  }
+
+  prove every cell in candidate_cells(measurements) {
+    measurements.map(each => each.cell).has(cell)
+  }
+
   masks_give_cells(measurements)
   filter_all(candidate_cells(measurements), cell => measurements.map(each => each.cell).has(cell))
 }

@@ -44,26 +44,26 @@ pub data Broadcast {
 pub data Summary { frame_count: FrameCount, omitted: Omitted }
 
 // How one observation is sent.
-pub data Packing { announcement: Announcement?, batch: Batch, parts: List<List<Measurement>> }
-  where parts.size == batch.frame_count
+pub data Packing {
+  announcement: Announcement?,
+  batch: Batch,
+  parts: List<List<Measurement>>,
+  omitted: Omitted,
+} where parts.size == batch.frame_count
 
 // The observations are sent in the order given, which should be that of their times.
 pub fn pack(observations: [Observation], settings: Settings) -> Broadcast fails TooLarge {
   claim if succeeds {
     are_packings_of(result.packings, observations, settings)
       and frame.holds_all(result.bytes, messages_of(result.packings))
+      and result.instants == result.packings.map(each => each.summary())
   }
 
-  // It only refuses an observation of which nothing can be sent.
+  // It only refuses an observation of which too little can be sent.
   claim if fails refused {
     any each in observations {
       refused == TooLarge { site: each.site, time: each.time }
-        and plan.omits_nothing_that_fits(
-          [],
-          each.measurements.items,
-          settings.radio,
-          settings.priority,
-        )
+        and choice.is_too_large(each.measurements.items, settings)
     }
   }
 
@@ -72,6 +72,7 @@ pub fn pack(observations: [Observation], settings: Settings) -> Broadcast fails 
   var broadcast = Broadcast {}, announced_at = Map<Site, Time>(), history = Holds.new(settings.hold)
   for at, Observation { site, time, measurements } in observations {
     invariant are_packings_of(broadcast.packings, observations[..at], settings)
+    invariant broadcast.instants == broadcast.packings.map(each => each.summary())
     invariant every known, _ in announced_at { announces(broadcast.packings, known) }
 
     chosen = choice.choose(measurements.items, settings, history.recent(site.station, time))
@@ -88,8 +89,7 @@ pub fn pack(observations: [Observation], settings: Settings) -> Broadcast fails 
 
     instant = Instant { base: site.base(), time }
     batch = Batch { instant, tag: tag_of(parts), frame_count: parts.size }
-    broadcast.send(Packing { announcement, batch, parts }, settings.radio)
-    broadcast.instants.push(Summary { frame_count: batch.frame_count, omitted })
+    broadcast.send(Packing { announcement, batch, parts, omitted }, settings.radio)
   }
 
   broadcast
@@ -112,7 +112,13 @@ pub spec fn Packing.carries(self, observation: Observation, settings: Settings) 
   site.is_at(@batch.instant.base)
     and @batch.instant.time == time
     and (@announcement is none or @announcement == Announcement { site, time })
-    and plan.is_best_fit(@parts, measurements.items, settings.radio, settings.priority)
+    and @chosen().is_sound(measurements.items, settings)
+}
+
+pub spec fn Packing.chosen(self) -> Choice { Choice { parts: @parts, omitted: @omitted } }
+
+pub fn Packing.summary(self) -> Summary {
+  Summary { frame_count: @batch.frame_count, omitted: @omitted }
 }
 
 pub spec fn announces(packings: [Packing], site: Site) -> Bool {
@@ -162,6 +168,7 @@ fn Broadcast.send(edit self, packing: Packing, radio: Radio) {
   proved require every part in packing.parts { measurement.are_in_order(part) }
   proved require frame.holds_all(@bytes, messages_of(@packings))
   claim @packings == old @packings + [packing]
+  claim @instants == old @instants + [packing.summary()]
   claim frame.holds_all(@bytes, messages_of(@packings))
 
   if packing.announcement is some(announcement) {
@@ -179,6 +186,7 @@ fn Broadcast.send(edit self, packing: Packing, radio: Radio) {
     @add(bytes)
   }
 
+  @instants.push(packing.summary())
   @packings = proof_only(@packings + [packing])
 }
 

@@ -122,14 +122,16 @@ spec fn is_way_to_send(
   cut.flat_map(part => part) == measurements and is_within_limits(cut, radio)
 }
 
-spec fn ranked_above(
+pub spec fn rank_of(signal: Signal, priority: [Signal]) -> Int {
+  priority.find(signal) else (priority.size + Int(signal))
+}
+
+pub spec fn ranked_above(
   cutoff: Int,
   measurements: [Measurement],
   priority: [Signal],
 ) -> List<Measurement> {
-  measurements.filter(
-    each => (priority.find(each.cell.signal) else (priority.size + Int(each.cell.signal))) < cutoff
-  )
+  measurements.filter(each => rank_of(each.cell.signal, priority) < cutoff)
 }
 
 // Fills each frame in turn. Returns none if that takes too many.

@@ -1,9 +1,9 @@
 // What the claims of `pack` and `play` come to, when they're put together. None of this runs.
 import ./arrivals
+import ./choice { Choice }
 import ./frame
 import ./message { Instant, Message, Part, Slot }
-import ./packer { Observation, Packing, Settings }
-import ./plan
+import ./packer { Observation, Packing, Settings, Summary }
 import ./receiver { Release }
 import ./station
 
@@ -25,7 +25,7 @@ pub proof fn clean_link_loses_nothing(observations: [Observation], settings: Set
 }
 
 // However the frames are lost, repeated or reordered, a release has all that was chosen from one
-// observation, with that observation's own time and position.
+// observation, with that observation's own time and position. It's just what `plan` shows.
 pub proof fn lossy_link_misleads_nobody(
   observations: [Observation],
   settings: Settings,
@@ -35,7 +35,7 @@ pub proof fn lossy_link_misleads_nobody(
   require packer.are_unambiguous(observations), release.comes_from(heard)
   claim if packer.pack(observations, settings) returns sent {
     if every each in heard { frame.messages_in(sent.bytes).has(each) } {
-      any each in observations { is_release_of(release, each, settings) }
+      any at, each in observations { is_release_of(release, each, sent.instants[at], settings) }
     }
   }
 
@@ -47,11 +47,17 @@ pub proof fn lossy_link_misleads_nobody(
   }
 }
 
-pub spec fn is_release_of(release: Release, observation: Observation, settings: Settings) -> Bool {
+pub spec fn is_release_of(
+  release: Release,
+  observation: Observation,
+  shown: Summary,
+  settings: Settings,
+) -> Bool {
   release.site == observation.site
     and release.complete.batch.instant.time == observation.time
-    and plan.is_best_fit(
-      release.complete.parts, observation.measurements.items, settings.radio, settings.priority,
+    and release.complete.parts.size == shown.frame_count
+    and Choice { parts: release.complete.parts, omitted: shown.omitted }.is_sound(
+      observation.measurements.items, settings,
     )
 }
 
@@ -81,7 +87,9 @@ proof fn release_was_packed(
   require packer.are_packings_of(packings, observations, settings),
     packer.are_unambiguous(observations)
   require release.comes_from(heard), every each in heard { packer.messages_of(packings).has(each) }
-  claim any each in observations { is_release_of(release, each, settings) }
+  claim any at, each in observations {
+    is_release_of(release, each, packings[at].summary(), settings)
+  }
 
   batch = release.complete.batch
   parts = release.complete.parts
@@ -96,6 +104,6 @@ proof fn release_was_packed(
   if packings.find_where(each => each.batch == batch) is some(at) {
     prove every other in 0..packings.size { other == at or packings[other].batch != batch }
     prove parts == packings[at].parts
-    prove is_release_of(release, observations[at], settings)
+    prove is_release_of(release, observations[at], packings[at].summary(), settings)
   }
 }
