@@ -98,6 +98,10 @@ fn pack(measurements: cli.FileOrDash, options: Pack, output: Output) -> u8 fails
 
 // The broadcast is really packed, and just isn't saved, so the plan can't differ from it.
 fn show_plan(measurements: cli.FileOrDash, options: Pack) -> u8 fails Failure {
+  claim before reports.plan_table(listed, shown, _) {
+    last packer.pack(packed, _) returned sent and listed == packed and shown == sent.instants
+  }
+
   (observations, broadcast) = pack_tables(measurements, options)
   needed =
     observations.map(each => plan.frames_needed(each.measurements.items, options.frame_bytes))

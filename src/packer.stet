@@ -59,6 +59,8 @@ pub fn pack(observations: [Observation], settings: Settings) -> Broadcast fails 
       and result.instants == result.packings.map(each => each.summary())
   }
 
+  claim if succeeds { keeps_holds(result.packings, observations, settings) }
+
   // It only refuses an observation of which too little can be sent.
   claim if fails refused {
     any each in observations {
@@ -73,13 +75,13 @@ pub fn pack(observations: [Observation], settings: Settings) -> Broadcast fails 
   for at, Observation { site, time, measurements } in observations {
     invariant are_packings_of(broadcast.packings, observations[..at], settings)
     invariant broadcast.instants == broadcast.packings.map(each => each.summary())
+    invariant history.sent == broadcast.packings and history.hold == settings.hold
+    invariant keeps_holds(broadcast.packings, observations[..at], settings)
     invariant every known, _ in announced_at { announces(broadcast.packings, known) }
 
-    chosen = choice.choose(measurements.items, settings, history.recent(site.station, time))
+    recent = history.recent(site.station, time)
+    Choice { parts, omitted } = choice.choose(measurements.items, settings, recent)
       else fail TooLarge { site, time }
-
-    history.record(site.station, time, chosen)
-    Choice { parts, omitted } = take chosen
 
     var announcement: Announcement? = none
     if is_announcement_due(announced_at.get(site), time, settings.announce_every) {
@@ -89,7 +91,10 @@ pub fn pack(observations: [Observation], settings: Settings) -> Broadcast fails 
 
     instant = Instant { base: site.base(), time }
     batch = Batch { instant, tag: tag_of(parts), frame_count: parts.size }
-    broadcast.send(Packing { announcement, batch, parts, omitted }, settings.radio)
+    packing = Packing { announcement, batch, parts, omitted }
+    prove packing.heeds(broadcast.packings, observations[at], settings)
+    history.record(packing)
+    broadcast.send(packing, settings.radio)
   }
 
   broadcast
@@ -119,6 +124,81 @@ pub spec fn Packing.chosen(self) -> Choice { Choice { parts: @parts, omitted: @o
 
 pub fn Packing.summary(self) -> Summary {
   Summary { frame_count: @batch.frame_count, omitted: @omitted }
+}
+
+// Whether each instant holds signals and ranks satellites as its station's earlier ones call for.
+pub spec fn keeps_holds(
+  packings: [Packing],
+  observations: [Observation],
+  settings: Settings,
+) -> Bool {
+  packings.size == observations.size and every at, observation in observations {
+    packings[at].heeds(packings[..at], observation, settings)
+  }
+}
+
+spec fn Packing.heeds(
+  self,
+  earlier: [Packing],
+  observation: Observation,
+  settings: Settings,
+) -> Bool {
+  opaque
+  Observation { site, time, measurements } = observation
+  any recent: choice.Recent {
+    holds.recalls(recent, holds.sent_by(site.station, earlier), time, settings.hold)
+      and @chosen().heeds(recent, measurements.items, settings)
+  }
+}
+
+// Once a signal is crowded out, its station doesn't send it again until the hold has passed, except
+// as an instant's best signal.
+pub proof fn no_signal_returns_early(
+  observations: [Observation],
+  settings: Settings,
+  signal: Signal,
+  earlier: Size,
+  later: Size,
+) {
+  require earlier < later < observations.size
+
+  spec then = observations[earlier]
+  spec now = observations[later]
+
+  require then.site.station == now.site.station
+  require choice.is_crowded_out(signal, then.measurements.items, settings)
+  require settings.hold is some(hold) and (now.time - then.time) * 1000 < hold.micros()
+
+  claim if pack(observations, settings) returns broadcast {
+    not choice.has_signal(broadcast.packings[later].chosen().sent(), signal)
+      or choice.is_best(signal, now.measurements.items, settings.priority)
+  }
+
+  if pack(observations, settings) returns broadcast {
+    packings = broadcast.packings
+    prove packings[earlier].carries(then, settings) and packings[later].carries(now, settings)
+    prove packings[earlier].omitted.crowded_out.has(signal)
+    prove holds.sent_by(now.site.station, packings[..later]).has(packings[earlier])
+    prove packings[later].heeds(packings[..later], now, settings)
+    unfold packings[later].heeds(packings[..later], now, settings)
+    prove every recent: choice.Recent {
+      if holds.recalls(
+        recent,
+        holds.sent_by(now.site.station, packings[..later]),
+        now.time,
+        settings.hold,
+      ) {
+        recent.waiting.has(signal)
+      }
+    }
+
+    choice.waiting_signal_stays_out(
+      packings[later].chosen(),
+      signal,
+      now.measurements.items,
+      settings,
+    )
+  }
 }
 
 pub spec fn announces(packings: [Packing], site: Site) -> Bool {

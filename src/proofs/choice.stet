@@ -142,3 +142,19 @@ spec fn is_top_of(top: [Measurement], measurements: [Measurement], priority: [Si
     }
   }
 }
+
+pub proof fn waiting_signal_stays_out(
+  chosen: Choice,
+  signal: Signal,
+  measurements: [Measurement],
+  settings: Settings,
+) {
+  require chosen.is_sound(measurements, settings)
+  claim every recent: Recent {
+    if chosen.heeds(recent, measurements, settings) and recent.waiting.has(signal) {
+      not has_signal(chosen.sent(), signal) or is_best(signal, measurements, settings.priority)
+    }
+  }
+
+  unfold chosen.is_sound(measurements, settings)
+}
