@@ -118,16 +118,7 @@ fn with_fewer_satellites(
   parts = plan.split(kept, settings.radio) else panic("that many satellites fit")
   omitted = Omitted { crowded_out: missing_signals(measurements, kept), satellites }
   prove kept[0].cell.signal == best
-  prove every signal: Signal {
-    omitted.crowded_out.has(signal) == (has_signal(measurements, signal) and signal != best)
-  }
 
-  prove every each: Measurement {
-    kept.has(each) == (measurements.has(each) and not omitted.covers(each.cell))
-  }
-
-  prove every signal: Signal { not is_held(signal, measurements, settings, recent.waiting) }
-  prove Choice { parts, omitted }.must_omit_satellites(measurements, settings)
   Choice { parts, omitted }
 }
 
@@ -151,7 +142,6 @@ fn keep_satellites(
     every each in offered { result.0.has(each) or outranks(kept, each, previous) }
   }
 
-  prove offered.all_distinct(each => each.cell.satellite)
   ranked = offered.sorted_by(
     each => (
       not previous.has(each.cell.satellite),
@@ -160,13 +150,7 @@ fn keep_satellites(
     )
   )
 
-  prove ranked.all_distinct(each => each.cell.satellite)
-  prove every j in count..ranked.size {
-    every i in 0..count { outranks(ranked[i], ranked[j], previous) }
-  }
-
   kept = ranked[..count].sorted_by(each => each.cell.satellite)
-  prove kept.all_distinct(each => each.cell.satellite)
   (kept, ranked[count..].map(each => each.cell.satellite).sorted())
 }
 

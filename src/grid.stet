@@ -127,7 +127,6 @@ pub proof fn size_of_one_signal(measurements: [Measurement]) {
   }
 
   masks_give_cells(measurements)
-  filter_all(candidate_cells(measurements), cell => measurements.map(each => each.cell).has(cell))
 }
 
 // Whether the bytes are a grid of these measurements.

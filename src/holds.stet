@@ -36,7 +36,6 @@ pub fn Holds.record(edit self, packing: Packing) {
 
   sender = packing.batch.instant.base.station
   spec earlier = sent_by(sender, @sent)
-  prove identical(sent_by(sender, @sent + [packing]), earlier + [packing])
   prove every other: Station {
     other == sender or identical(sent_by(other, @sent + [packing]), sent_by(other, @sent))
   }

@@ -74,7 +74,6 @@ pub fn pack(observations: [Observation], settings: Settings) -> Broadcast fails 
   var broadcast = Broadcast {}, announced_at = Map<Site, Time>(), history = Holds.new(settings.hold)
   for at, Observation { site, time, measurements } in observations {
     invariant are_packings_of(broadcast.packings, observations[..at], settings)
-    invariant broadcast.instants == broadcast.packings.map(each => each.summary())
     invariant history.sent == broadcast.packings and history.hold == settings.hold
     invariant keeps_holds(broadcast.packings, observations[..at], settings)
     invariant every known, _ in announced_at { announces(broadcast.packings, known) }
@@ -177,20 +176,7 @@ pub proof fn no_signal_returns_early(
   if pack(observations, settings) returns broadcast {
     packings = broadcast.packings
     prove packings[earlier].carries(then, settings) and packings[later].carries(now, settings)
-    prove packings[earlier].omitted.crowded_out.has(signal)
     prove holds.sent_by(now.site.station, packings[..later]).has(packings[earlier])
-    prove packings[later].heeds(packings[..later], now, settings)
-    unfold packings[later].heeds(packings[..later], now, settings)
-    prove every recent: choice.Recent {
-      if holds.recalls(
-        recent,
-        holds.sent_by(now.site.station, packings[..later]),
-        now.time,
-        settings.hold,
-      ) {
-        recent.waiting.has(signal)
-      }
-    }
 
     choice.waiting_signal_stays_out(
       packings[later].chosen(),

@@ -26,8 +26,6 @@ proof fn best_fit_omits_the_crowded_out(
 
   claim is_top_of(sent, measurements, priority)
 
-  unfold plan.is_best_fit(parts, measurements, settings.radio, priority)
-  prove plan.fits(sent, settings.radio)
   prove every cutoff: Int {
     every each in sent {
       if sent == plan.ranked_above(cutoff, measurements, priority) {
@@ -55,7 +53,6 @@ proof fn better_signals_fit(low: Int, high: Int, measurements: [Measurement], se
     each => rank_of(each.cell.signal, settings.priority) < high,
     each => rank_of(each.cell.signal, settings.priority) < low,
   )
-  prove fewer == more.filter(each => rank_of(each.cell.signal, settings.priority) < low)
   plan.fewer_still_fit(
     more,
     each => rank_of(each.cell.signal, settings.priority) < low,
@@ -123,13 +120,6 @@ proof fn only_what_fits_holds_back(
       holds_back(other, fitting, priority, waiting)
         and rank_of(other, priority) <= rank_of(signal, priority)
     })
-
-  prove every other: Signal {
-    if has_signal(fitting, signal) and rank_of(other, priority) <= rank_of(signal, priority) {
-      holds_back(other, measurements, priority, waiting)
-        == holds_back(other, fitting, priority, waiting)
-    }
-  }
 }
 
 // Whether `top` has all of the measurements above some priority, and nothing else.
@@ -155,6 +145,4 @@ pub proof fn waiting_signal_stays_out(
       not has_signal(chosen.sent(), signal) or is_best(signal, measurements, settings.priority)
     }
   }
-
-  unfold chosen.is_sound(measurements, settings)
 }

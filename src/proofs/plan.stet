@@ -50,13 +50,13 @@ pub proof fn fewer_still_fit(
   prove every cut: List<List<Measurement>> {
     if is_way_to_send(measurements, cut, radio) { fits(measurements.filter(keep), radio) }
   } by {
-    thinner = cut.map(part => part.filter(keep))
     filter_each_part(cut, keep)
     prove every part in cut { grid.size_of(part.filter(keep)) <= grid.size_of(part) } by {
       grid.fewer_take_no_more_room(part.filter(keep), part)
     }
 
-    prove is_way_to_send(measurements.filter(keep), thinner, radio)
+    // Each measurement that's kept can stay in the frame that it was in.
+    prove is_way_to_send(measurements.filter(keep), cut.map(part => part.filter(keep)), radio)
   }
 }
 
@@ -81,7 +81,6 @@ pub proof fn one_signal_fits(measurements: [Measurement], radio: Radio) {
 
   if measurements.size <= radio.max_frames * per_frame {
     even_cut_carries_all(measurements, radio.frame_bytes, radio.max_frames)
-    prove is_way_to_send(measurements, even_cut(measurements, per_frame, radio.max_frames), radio)
   }
 }
 
@@ -96,7 +95,6 @@ proof fn no_cut_carries_more(cut: [List<Measurement>], frame_bytes: FrameBytes) 
   if cut.last() is some(last) {
     earlier = cut[..cut.size - 1].flat_map(part => part)
     prove sent == earlier + last
-    prove earlier == sent[..earlier.size] and last == sent[earlier.size..]
     no_cut_carries_more(cut[..cut.size - 1], frame_bytes)
     one_signal_fits_a_frame(last, frame_bytes)
   }
