@@ -30,11 +30,48 @@ Then spoil two frames, and see what that cost the paver:
     released 4 of 6 instants, 2 incomplete
     1 gap: no complete, fresh set for 1.000 of 7.000 seconds
 
+## Planning for a narrow radio
+
+`plan` shows what `pack` would send with the same options, and writes no file. Here the radio carries
+one 72-byte frame for each instant:
+
+    $ tmp/paver plan examples/measurements.csv -s examples/stations.csv --frame-bytes 72 --max-frames 1 --min-satellites 3 --hold 30s
+    time,station,frames,frames_needed,dropped_signals,held_signals,dropped_satellites
+    2027-01-07T08:00:00.000Z,17,1,3,2 5,,
+    2027-01-07T08:00:01.000Z,17,1,3,2 5,,
+    2027-01-07T08:00:02.000Z,17,1,3,2 5,,
+    2027-01-07T08:00:03.000Z,17,1,3,2 5,,
+    2027-01-07T08:00:04.000Z,17,1,4,2 5,,40
+    2027-01-07T08:00:05.000Z,17,1,4,2 5,,40
+    dropped signal 2 from 6 of 6 instants
+    dropped signal 5 from 6 of 6 instants
+    dropped satellites from 2 of 6 instants
+    everything fits in 4 frames an instant
+
+`frames` is how many an instant takes, and `frames_needed` how many it would with nothing left out.
+Neither counts announcements. The last line gives the `--max-frames` that would lose nothing. If the
+radio can't carry that many, tune these options, and then give `pack` the same ones:
+
+1. **`-p SIGNAL` says which signals matter most.** When an instant doesn't fit, its worst signals are
+   *crowded out*, and listed in `dropped_signals`.
+2. **`--min-satellites N` keeps one crowded instant from refusing the table.** If even its best signal
+   doesn't fit, that's sent alone, for as many satellites as fit: the strongest first, and then the
+   lowest numbers. The rest are listed in `dropped_satellites`. If fewer than N fit, the table is
+   still refused. An instant whose best signal fits is never refused, however few satellites it has.
+3. **`--hold TIME` keeps signals from coming and going,** since the paver must lock on afresh at each
+   return. A signal stays out until TIME has passed since its station last crowded it out, and so do
+   those below it in any instant that has it. Those that would have fitted are *held*, and listed in
+   `held_signals`. An instant's best signal is never held. Also, when satellites must be left out,
+   those that the station's previous instant sent are kept first, if that was less than TIME before.
+
+The summaries' "dropped signal" lines count held signals too.
+
 ## Commands
 
 | Command | What it does | Options, with their defaults |
 |-|-|-|
-| `pack MEASUREMENTS -s STATIONS -o OUT` | Saves a broadcast | `--frame-bytes 255`, `--max-frames 8` for each instant, `-p SIGNAL` repeated with the best first, `--announce-every 10s` |
+| `pack MEASUREMENTS -s STATIONS -o OUT` | Saves a broadcast | `--frame-bytes 255`, `--max-frames 8` for each instant, `-p SIGNAL` repeated with the best first, `--announce-every 10s`, `--min-satellites N`, `--hold TIME` |
+| `plan MEASUREMENTS -s STATIONS` | Lists the frames that each instant would take, and what it would leave out | Those of `pack` |
 | `decode BROADCAST` | Prints the released measurements, with their base's position | `--station N` |
 | `instants BROADCAST` | Lists each instant as `released`, `incomplete` or `no_position` | `--station N` |
 | `gaps BROADCAST` | Lists the times with no complete, fresh set, and counts the instants that would have helped by what went wrong | `--station N`, `--max-age 2s`, `--from TIMESTAMP`, `--to TIMESTAMP` |
@@ -56,8 +93,9 @@ so there are limits:
   `--from` and `--to`.
 
 The exit code is 1 if `gaps` finds a gap, or damage at an end of the recording whose time wasn't
-given. It's also 1 if `decode` or `instants` finds damage, a withheld instant or no instants. It's 2
-for a bad input or option, and 3 if the output can't be written.
+given. It's also 1 if `decode` or `instants` finds damage, a withheld instant or no instants, and if
+`plan` finds that anything is left out, though `pack` then exits with 0. It's 2 for a bad input or
+option, and 3 if the output can't be written.
 
 ## Input tables
 
@@ -78,8 +116,8 @@ A `base_x`, `base_y` or `base_z` that isn't blank must be exactly the same numbe
 of the row's station, or `pack` refuses the table and names the first such line. If the base was
 moved, pack each setup separately. To correct a position on purpose, remove those columns.
 
-Input is held in memory. A day of 100 measurements a second packs in about 8 seconds and 1 GB, and
-decodes in under 2 seconds and about 200 MB.
+Input is held in memory. A day of 100 measurements a second is packed or planned in about 8 seconds
+and 1 GB, and decodes in under 2 seconds and about 200 MB.
 
 ## What's proved
 
@@ -93,9 +131,19 @@ bytes to the instants and gaps that are handed to the tables.
   count and indexes. That base's position has been announced before them.
 - Frames keep to `--frame-bytes`, and an instant's measurements to `--max-frames`. An announcement is
   a frame on top of those.
-- The measurements chosen are all of those above some priority, once each. No signal is dropped, and
-  no instant refused as too large, if any way of cutting the ordered measurements into frames would
-  have carried that signal and the better ones. Another order can sometimes carry more.
+- An instant sends each of its measurements once, but for the signals that are crowded out or held,
+  and the satellites that are left out.
+- A signal other than the best is crowded out just when no way of cutting the ordered measurements
+  into frames would have carried it and the better ones. Another order can sometimes carry more.
+- A satellite is left out only when the best signal alone doesn't fit, and then one more wouldn't
+  have fitted. At least `--min-satellites` are sent, and each ranks above all that are left out.
+- An instant is refused as too large only if its best signal doesn't fit, either whole or for as few
+  satellites as `--min-satellites` allows.
+- Just the signals that `--hold` calls for are held. Once a signal is crowded out, its station doesn't
+  send it again until that time has passed, except as an instant's best signal.
+- `plan`'s table is handed the summaries of a real packing, each with its instant's count of frames
+  and what it leaves out. The count behind `frames_needed` is the least `--max-frames` that would
+  carry the whole instant. If none would, it's proved to be over 255, and its value is only tested.
 
 **Decoding**
 - A frame decodes to exactly what was encoded, so each value keeps its satellite, signal, station
@@ -119,6 +167,7 @@ bytes to the instants and gaps that are handed to the tables.
 - If nothing is lost, every instant is released and no damage is listed.
 - However the frames of one run of `pack` are lost, repeated or reordered, a released instant has
   all that was chosen for it and nothing else, with its own time and exactly its own base's position.
+  What it lacks is just what its summary lists, and it has that summary's count of frames.
 
 ### Where the proofs stop
 
@@ -128,8 +177,8 @@ bytes to the instants and gaps that are handed to the tables.
   apart by a CRC-32, and so are two packings of one instant. Each pair has about one chance in four
   billion of being mixed up.
 - They take a frame's time of arrival to be what [Commands](#commands) says it is.
-- Most are about calls that return. Only the choice of signals and the search for the next frame are
-  proved to end without a panic, given enough memory.
+- Most are about calls that return. Only the choice of what an instant sends and the search for the
+  next frame are proved to end without a panic, given enough memory.
 
 ## What's only tested
 
@@ -137,10 +186,13 @@ bytes to the instants and gaps that are handed to the tables.
 - Printing the tables, which includes passing each release to the code that prints it, and the
   summaries and the other exit codes. The three tables are compared with a plain model's, for three
   bases on a link that loses, repeats and delays frames.
+- `plan`'s printed rows, the order of its lists, its exit code, and that a refusal names the first
+  instant that's too large. Its table and what `pack` sends are compared with a plain model's on
+  drawn tables, and with each other on an hour's.
 - That with `--station`, other stations' intact frames change no row, nor the order of rows. NOTES.md
   has the one exception, for a frame that was cut.
-- The counts of frames heard, of a gap's causes and of dropped signals, how often a position is
-  announced, and which period `gaps` is given to judge.
+- The counts of frames heard, of a gap's causes and of dropped signals and satellites, how often a
+  position is announced, and which period `gaps` is given to judge.
 - That any flipped bit or cut in a sample frame is caught, and that two packings of an instant get
   different tags.
 - That the bytes are laid out as FORMAT.md says. One script sends an hour through a lossy link, and
