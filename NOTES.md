@@ -1,13 +1,13 @@
 # Notes
 
 ## Open questions about the spec
-None.
+- **May `--send-twice` take an instant over `--max-frames`?** Its ticket copies every frame and drops nothing more, but rule 4 forbids more frames than the radio allows, and the ticket doesn't lift it. They clash when an instant takes over half of `--max-frames`. For now rule 4 wins: the copies stop at the limit, so frames A, B and C under `--max-frames 4` go out as A, B, C, A. If the radio does have room for them all, rule 4 and `copy_count` in src/packer.stet are what to change.
 
 ## Rules that must always hold
 1. Every decoded value belongs to exactly the satellite and signal that were encoded.
 2. An instant is released only when all its frames have arrived, and only once.
 3. Measurements are never paired with the announced position of a different base station.
-4. No frame is larger, and no instant takes more frames, than the radio allows.
+4. No frame is larger, and no instant takes more frames, than the radio allows. Copies count as frames.
 5. A signal is dropped only when the instant doesn't fit or the signal is held, and never while a lower-priority one is sent.
 6. Any time at which the paver lacked a complete, fresh set is shown as a gap, and no other time is, going by the times of arrival that README.md defines. Where damage at an end of the recording hides the time, `gaps` says so and gives no all-clear.
 7. A damaged frame is reported and never used, and doesn't cost the good frames around it.
@@ -16,6 +16,8 @@ None.
 10. Once a signal is crowded out, its station doesn't send it again until `--hold` has passed, except as an instant's best signal.
 11. A satellite is left out only when the best signal alone doesn't fit, and no more of them than must be.
 12. `plan` tells exactly what `pack` sends, given the same tables and options.
+13. A copy is byte for byte the frame that it repeats.
+14. With nothing lost, `decode`, `instants` and `gaps` print the same for a table packed with `--send-twice` as for one packed without it. So nothing is left out or refused to make room for a copy.
 
 These hold against accidents, and not against made-up input, since only `pack` writes frames.
 
@@ -23,6 +25,7 @@ These hold against accidents, and not against made-up input, since only `pack` w
 - A base that was moved is a different base, even if it kept its number. The 32-bit fingerprint is enough to tell them apart.
 - Any base counts, unless `--station` names one.
 - An announcement doesn't count toward `--max-frames`.
+- If `--max-frames` cuts any instant's copies short, `pack` ends its summary with a line that says so, and still exits with 0. `plan` shows it only in its `frames` column.
 - `pack` doesn't regroup measurements to save a signal. Frames are filled in order of satellite and then signal, and "doesn't fit" means in that order.
 - An instant whose best signal doesn't fit refuses the whole input, unless `--min-satellites` is given and that many fit. Then its other signals all count as crowded out, and a satellite that has only those isn't listed in `dropped_satellites`.
 - Any signal but an instant's best is dropped from all of its satellites at once. Without `--hold`, each instant is judged afresh.
