@@ -1,7 +1,7 @@
 # Notes
 
 ## Open questions about the spec
-- **May `--send-twice` take an instant over `--max-frames`?** Its ticket copies every frame and drops nothing more, but rule 4 forbids more frames than the radio allows, and the ticket doesn't lift it. They clash when an instant takes over half of `--max-frames`. For now rule 4 wins: the copies stop at the limit, so frames A, B and C under `--max-frames 4` go out as A, B, C, A. If the radio does have room for them all, rule 4 and `copy_count` in src/packer.stet are what to change.
+- **May `--send-twice` take an instant over `--max-frames`?** Its ticket copies every frame and drops nothing more, but rule 4 forbids more frames than the radio allows, and the ticket doesn't lift it. They clash when an instant takes over half of `--max-frames`. For now rule 4 wins: the copies stop at the limit, so frames A, B and C under `--max-frames 4` go out as A, B, C, A. If the radio does have room for them all, rule 4 and `copies_for` in src/packer.stet are what to change.
 
 ## Rules that must always hold
 1. Every decoded value belongs to exactly the satellite and signal that were encoded.

@@ -35,6 +35,7 @@ data Pack {
   announce_every: Interval = 10s,   // how often a position is sent
   min_satellites: SatelliteCount?,  // leave satellites out if need be, but send this many
   hold: Interval?,                  // how long a signal stays out once it's crowded out
+  send_twice: Bool,                 // repeat each instant's frames, as far as --max-frames allows
 }
 
 data Decode {
@@ -132,6 +133,7 @@ fn pack_tables(measurements: cli.FileOrDash, options: Pack) -> (List<Observation
     announce_every: options.announce_every,
     min_satellites: options.min_satellites,
     hold: options.hold,
+    send_twice: options.send_twice,
   }
 
   broadcast = packer.pack(observations, settings) catch e {

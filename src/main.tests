@@ -1028,3 +1028,99 @@ test "plan and pack both follow the plain model of a narrow radio" (seed: u64) w
       == header + expected.map(each => as_decoded(each.instant, each.sent)).join("")
   })
 }
+
+// ## Sending each frame twice
+
+// In frames of 72 bytes, these instants take two, one, one and three.
+fn noisy_site() -> List<Text> {
+  instant_rows("00.000", 17, every_pair([3, 7], [1, 2]))
+    + instant_rows("00.000", 18, every_pair([3], [1]))
+    + instant_rows("01.000", 17, every_pair([3, 7], [1]))
+    + instant_rows("02.000", 17, every_pair([3, 7, 9], [1, 2]) + every_pair([12], [1]))
+}
+
+const small_frames = "in -s stations --frame-bytes 72 --announce-every 2s"
+
+test "pack's summary counts the copies, and the reading commands don't" with scenarios {
+  rows = noisy_site()
+  decoded = rows.map(row => {
+    position = if row.contains("Z,18,") {
+      "3923000.0000,299000.0000,5003300.0000"
+    } else {
+      morning_position
+    }
+
+    "{row},{position}\n"
+  })
+
+  with_tool(() => {
+    write_tables(rows)
+    expect run_command("pack {small_frames} -o once")
+      == CommandResult { stderr: "packed 4 instants into 10 frames, 520 bytes\n" }
+    expect run_command("pack {small_frames} -o out --send-twice")
+      == CommandResult { stderr: "packed 4 instants into 17 frames, 947 bytes\n" }
+    expect run_command("decode out") == CommandResult {
+      stdout: reports.measurements_header + decoded.join(""),
+      stderr: "released 4 of 4 instants\n",
+    }
+
+    listed = run_command("instants out")
+    expect listed.exit_code == 0
+    expect rows_printed(listed) == [
+      "2027-01-07T08:00:00.000Z,17,2,2,released,2027-01-07T08:00:00.000Z",
+      "2027-01-07T08:00:00.000Z,18,1,1,released,2027-01-07T08:00:00.000Z",
+      "2027-01-07T08:00:01.000Z,17,1,1,released,2027-01-07T08:00:01.000Z",
+      "2027-01-07T08:00:02.000Z,17,3,3,released,2027-01-07T08:00:02.000Z",
+    ]
+
+    expect gap_rows(read_file_bytes("out") else panic("pack succeeded")).is_empty()
+  })
+}
+
+test "plan counts the copies in its frames, and nowhere else" with scenarios {
+  with_tool(() => {
+    write_tables(noisy_site())
+    expect run_command("plan {small_frames} --send-twice") == CommandResult {
+      stdout: planned([
+        "00.000Z,17,4,2,,,", "00.000Z,18,2,1,,,", "01.000Z,17,2,1,,,", "02.000Z,17,6,3,,,",
+      ]),
+      stderr: "everything fits in 3 frames an instant\n",
+    }
+
+    expect run_command("plan {small_frames} --send-twice --max-frames 3") == CommandResult {
+      stdout: planned([
+        "00.000Z,17,3,2,,,", "00.000Z,18,2,1,,,", "01.000Z,17,2,1,,,", "02.000Z,17,3,3,,,",
+      ]),
+      stderr: "everything fits in 3 frames an instant\n",
+    }
+  })
+}
+
+test "what's left after drops and holds is sent twice" with scenarios {
+  few = [(3, 1, 45), (3, 2, 45), (7, 1, 45)]
+  with_tool(() => {
+    write_tables(
+      instant_rows("00.000", 17, every_pair([3, 7, 9], [1, 2]) + every_pair([12], [2]))
+        + ["01.000", "02.000"].flat_map(seconds => instant_rows(seconds, 17, few))
+    )
+
+    expect run_command("plan in -s stations --frame-bytes 72 --max-frames 2 --hold 2s --send-twice")
+      == CommandResult {
+        exit_code: 1,
+        stdout: planned(["00.000Z,17,2,3,2,,", "01.000Z,17,2,1,,2,", "02.000Z,17,2,1,,,"]),
+        stderr: "dropped signal 2 from 2 of 3 instants\neverything fits in 3 frames an instant\n",
+      }
+  })
+}
+
+test "a copy saves the instant that a damaged frame would have cost" with scenarios {
+  with_tool(() => {
+    var broadcast = packed_example("--send-twice")
+    broadcast[500] ^= 1
+    expect run_command("decode -", input: broadcast) == CommandResult {
+      exit_code: 1,
+      stdout: decoded_example(),
+      stderr: "skipped 72 damaged bytes at offset 457\nreleased 6 of 6 instants\n",
+    }
+  })
+}

@@ -16,6 +16,7 @@ pub data Settings {
   announce_every: Duration,
   min_satellites: SatelliteCount? = none,  // With none, no satellite may be left out.
   hold: Duration? = none,
+  send_twice: Bool = false,
 }
 
 // What one base measured at one time.
@@ -40,16 +41,17 @@ pub data Broadcast {
   packings: ProofOnly<List<Packing>> = proof_only([]),
 }
 
-// What the user is told of one instant. Its frames don't include an announcement.
-pub data Summary { frame_count: FrameCount, omitted: Omitted }
+// What the user is told of one instant. Its frames don't include an announcement or the copies.
+pub data Summary { frame_count: FrameCount, copy_count: Int, omitted: Omitted }
 
 // How one observation is sent.
 pub data Packing {
   announcement: Announcement?,
   batch: Batch,
   parts: List<List<Measurement>>,
+  copy_count: Int,  // How many of the first parts are sent again, after the last.
   omitted: Omitted,
-} where parts.size == batch.frame_count
+} where parts.size == batch.frame_count and 0 <= copy_count <= parts.size
 
 // The observations are sent in the order given, which should be that of their times.
 pub fn pack(observations: [Observation], settings: Settings) -> Broadcast fails TooLarge {
@@ -90,7 +92,8 @@ pub fn pack(observations: [Observation], settings: Settings) -> Broadcast fails 
 
     instant = Instant { base: site.base(), time }
     batch = Batch { instant, tag: tag_of(parts), frame_count: parts.size }
-    packing = Packing { announcement, batch, parts, omitted }
+    copy_count = copies_for(batch.frame_count, settings)
+    packing = Packing { announcement, batch, parts, copy_count, omitted }
     prove packing.heeds(broadcast.packings, observations[at], settings)
     history.record(packing)
     broadcast.send(packing, settings.radio)
@@ -122,7 +125,7 @@ pub spec fn Packing.carries(self, observation: Observation, settings: Settings) 
 pub spec fn Packing.chosen(self) -> Choice { Choice { parts: @parts, omitted: @omitted } }
 
 pub fn Packing.summary(self) -> Summary {
-  Summary { frame_count: @batch.frame_count, omitted: @omitted }
+  Summary { frame_count: @batch.frame_count, copy_count: @copy_count, omitted: @omitted }
 }
 
 // Whether each instant holds signals and ranks satellites as its station's earlier ones call for.
@@ -194,7 +197,7 @@ pub spec fn announces(packings: [Packing], site: Site) -> Bool {
 }
 
 pub spec fn messages_of(packings: [Packing]) -> List<Message> {
-  packings.flat_map(each => each.announcement_messages() + part_messages(each.batch, each.parts))
+  packings.flat_map(each => each.announcement_messages() + each.instant_messages())
 }
 
 pub proof fn lists_just_the_packings(packings: [Packing]) {
@@ -222,6 +225,11 @@ spec fn Packing.announcement_messages(self) -> List<Message> {
   if @announcement is some(announcement) { [:announcement(announcement)] } else { [] }
 }
 
+spec fn Packing.instant_messages(self) -> List<Message> {
+  originals = part_messages(@batch, @parts)
+  originals + originals[..@copy_count]
+}
+
 spec fn part_messages(batch: Batch, parts: [List<Measurement>]) -> List<Message> {
   require parts.size == batch.frame_count
 
@@ -231,6 +239,7 @@ spec fn part_messages(batch: Batch, parts: [List<Measurement>]) -> List<Message>
 
 fn Broadcast.send(edit self, packing: Packing, radio: Radio) {
   proved require plan.is_within_limits(packing.parts, radio)
+  proved require packing.parts.size + packing.copy_count <= radio.max_frames
   proved require every part in packing.parts { measurement.are_in_order(part) }
   proved require frame.holds_all(@bytes, messages_of(@packings))
   claim @packings == old @packings + [packing]
@@ -244,8 +253,8 @@ fn Broadcast.send(edit self, packing: Packing, radio: Radio) {
   }
 
   spec earlier = messages_of(@packings) + packing.announcement_messages()
-  spec messages = part_messages(packing.batch, packing.parts)
-  for index, bytes in frames_for(packing.batch, packing.parts, radio) {
+  spec messages = packing.instant_messages()
+  for index, bytes in frames_for(packing, radio) {
     invariant frame.holds_all(@bytes, earlier + messages[..index])
 
     proof frame.holds_one_more(@bytes, earlier + messages[..index], bytes, messages[index])
@@ -265,23 +274,33 @@ fn is_announcement_due(last: Time?, now: Time, interval: Duration) -> Bool {
   if last is some(earlier) { Duration.from_ms(now - earlier) >= interval } else { true }
 }
 
-fn frames_for(batch: Batch, parts: [List<Measurement>], radio: Radio) -> List<List<u8>> {
-  require parts.size == batch.frame_count
-  proved require plan.is_within_limits(parts, radio)
-  proved require every part in parts { measurement.are_in_order(part) }
+// A copy takes the radio as long as any other frame, so copies only get the room that's left.
+fn copies_for(frame_count: FrameCount, settings: Settings) -> Int {
+  if settings.send_twice { min(frame_count, settings.radio.max_frames - frame_count) } else { 0 }
+}
+
+fn frames_for(packing: Packing, radio: Radio) -> List<List<u8>> {
+  proved require plan.is_within_limits(packing.parts, radio)
+  proved require packing.parts.size + packing.copy_count <= radio.max_frames
+  proved require every part in packing.parts { measurement.are_in_order(part) }
 
   // The bytes that go on the air keep to the radio's limits.
   claim result.size <= radio.max_frames
     and every bytes in result { bytes.size <= radio.frame_bytes }
 
-  claim result.size == parts.size
-    and every index, bytes in result { frame.holds(bytes, part_messages(batch, parts)[index]) }
+  claim result.size == packing.parts.size + packing.copy_count
+    and every index, bytes in result { frame.holds(bytes, packing.instant_messages()[index]) }
 
+  // A copy is byte for byte the frame that it repeats.
+  claim result[packing.parts.size..] == result[..packing.copy_count]
+
+  Packing { batch, parts, copy_count, .. } = packing
   var frames = List<List<u8>>()
   for index, measurements in parts {
     frames.push(frame.encode(:part(Part { slot: Slot { batch, index }, measurements })))
   }
 
+  frames.append(copy frames[..copy_count])
   frames
 }
 

@@ -50,3 +50,36 @@ test "an instant that can't fit is named" {
     ..,
   }
 }
+
+// Names each frame by the order in which its bytes first came.
+fn lettered(broadcast: [u8]) -> Text {
+  var seen = List<List<u8>>(), letters = "", at = 0
+  while broadcast.be16(at + 1) is some(size) {
+    bytes = broadcast[at..][..frame.overhead_bytes + size]
+    _ = seen.push_unique(copy bytes)
+    letters.push('A' + u8(seen.find_where(each => each == bytes) else panic("it was added")))
+    at += bytes.size
+  }
+
+  letters
+}
+
+test "an instant's copies come straight after it, and announcements have none" {
+  (north, south) = (site_at(1, 10), site_at(2, 20))
+  observations = [
+    observed(north, 0, sky(2, 1)),
+    observed(south, 0, sky(1, 1)),
+    observed(north, 2000, sky(3, 1)),
+  ]
+
+  settings = settings_for(50, 6)
+  expect lettered(pack(observations, settings).bytes) == "ABCDEFGHI"
+  expect lettered(pack(observations, Settings { ..settings, send_twice: true }).bytes)
+    == "ABCBCDEEFGHIGHI"
+}
+
+test "copies stop at the radio's limit, and crowd nothing out" {
+  (max_frames, expected) = each((3, "BCD"), (4, "BCDB"), (5, "BCDBC"), (6, "BCDBCD"), (7, "BCDBCD"))
+  settings = Settings { ..settings_for(50, max_frames), send_twice: true }
+  expect lettered(pack([observed(site_at(1, 10), 0, sky(1, 3))], settings).bytes) == "A{expected}"
+}

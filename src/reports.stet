@@ -75,8 +75,8 @@ pub fn plan_table(observations: [Observation], sent: [Summary], frames_needed: [
 
   var rows = "time,station,frames,frames_needed,dropped_signals,held_signals,dropped_satellites\n"
   for at, Observation { site, time, .. } in observations {
-    Summary { frame_count, omitted } = sent[at]
-    rows.add("{times.format(time)},{site.station},{frame_count},{frames_needed[at]},")
+    Summary { frame_count, copy_count, omitted } = sent[at]
+    rows.add("{times.format(time)},{site.station},{frame_count + copy_count},{frames_needed[at]},")
     rows.add("{spaced(omitted.crowded_out)},{spaced(omitted.held)},{spaced(omitted.satellites)}\n")
   }
 
