@@ -94,6 +94,10 @@ fn pack(measurements: cli.FileOrDash, options: Pack, output: Output) -> u8 fails
   }
 
   io.print_error(reports.pack_summary(broadcast))
+  if options.send_twice and reports.copies_warning(broadcast.instants) is some(warning) {
+    io.print_error(warning)
+  }
+
   0
 }
 

@@ -1096,6 +1096,23 @@ test "plan counts the copies in its frames, and nowhere else" with scenarios {
   })
 }
 
+test "pack says how many instants had no room for all their copies" with scenarios {
+  (max_frames, summary) = each(
+    (2, "11 frames, 559 bytes\ndropped signal 2 from 1 of 4 instants\n"),
+    (5, "16 frames, 897 bytes\n"),
+  )
+
+  cut_short = if max_frames == 2 { 2 } else { 1 }
+  with_tool(() => {
+    write_tables(noisy_site())
+    expect run_command("pack {small_frames} -o out --send-twice --max-frames {max_frames}")
+      == CommandResult {
+        stderr: "packed 4 instants into {summary}"
+          + "--max-frames left no room to copy every frame in {cut_short} of 4 instants\n",
+      }
+  })
+}
+
 test "what's left after drops and holds is sent twice" with scenarios {
   few = [(3, 1, 45), (3, 2, 45), (7, 1, 45)]
   with_tool(() => {

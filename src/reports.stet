@@ -70,6 +70,15 @@ pub fn pack_summary(broadcast: Broadcast) -> Text {
   ([total] + drop_lines(broadcast.instants)).join("\n")
 }
 
+// For a broadcast that was to be sent twice. It's none if every frame was.
+pub fn copies_warning(sent: [Summary]) -> Text? {
+  cut_short = sent.count(each => each.copy_count < each.frame_count)
+  if cut_short == 0 { return none }
+
+  instants = sent.size.with_noun("instant", "instants")
+  "--max-frames left no room to copy every frame in {cut_short.with_commas()} of {instants}"
+}
+
 pub fn plan_table(observations: [Observation], sent: [Summary], frames_needed: [Int]) -> Text {
   require observations.size == sent.size == frames_needed.size
 
