@@ -971,6 +971,7 @@ fn drawn_options(edit rng: random.Rng) -> narrow_model.Options {
     priority: List.filled_by(rng.below(4), _ => [1, 2, 7, 10, 32][rng.below(5)]),
     min_satellites: if rng.below(6) == 0 { none } else { 1 + rng.below(3) },
     hold_ms: rng.below(5),
+    send_twice: rng.below(2) == 0,
   }
 }
 
@@ -979,6 +980,7 @@ fn as_arguments(options: narrow_model.Options) -> Text {
   for signal in options.priority { words.add(" -p {signal}") }
   if options.min_satellites is some(fewest) { words.add(" --min-satellites {fewest}") }
   if options.hold_ms > 0 { words.add(" --hold {options.hold_ms}ms") }
+  if options.send_twice { words.add(" --send-twice") }
   words
 }
 
@@ -993,12 +995,17 @@ fn as_decoded(instant: narrow_model.Instant, rows: [narrow_model.Row]) -> Text {
 
 fn as_planned(outcome: narrow_model.Outcome, options: narrow_model.Options) -> Text {
   narrow_model.Instant { time, station: number, rows } = outcome.instant
-  frames = "{narrow_model.frames(outcome.sent, options)},{narrow_model.frames(rows, options)}"
+  frames = "{narrow_model.on_air(outcome.sent, options).size},{narrow_model.frames(rows, options)}"
   lists = [outcome.crowded_out, outcome.held, outcome.dropped_satellites].map(
     list => list.sorted().map(each => "{each}").join(" ")
   )
 
   "{stamp(time)},{number},{frames},{lists.join(",")}\n"
+}
+
+fn part_indexes(broadcast: [u8]) -> List<Int> {
+  samples.messages_in(broadcast)
+    .filter_map(heard => if heard is :part(part) { part.slot.index } else { none })
 }
 
 test "plan and pack both follow the plain model of a narrow radio" (seed: u64) with scenarios {
@@ -1021,7 +1028,16 @@ test "plan and pack both follow the plain model of a narrow radio" (seed: u64) w
     expect shown.exit_code
       == if expected.all(each => each.sent == each.instant.rows) { 0 } else { 1 }
     expect packed.exit_code == 0
-    drops = packed.stderr.lines()[1..]
+    on_air = expected.map(each => narrow_model.on_air(each.sent, options))
+    expect part_indexes(read_file_bytes("out") else panic("pack succeeded"))
+      == on_air.flat_map(each => each)
+
+    var drops = copy packed.stderr.lines()[1..]
+    cut_short = on_air.count(indexes => indexes.size < 2 * Set.of(indexes).size)
+    if options.send_twice and cut_short > 0 {
+      expect drops.pop() is some(line) and line.contains("to copy every frame in {cut_short} of ")
+    }
+
     expect shown.stderr.lines().size == drops.size + 1
       and shown.stderr.lines()[..drops.size] == drops
     expect run_command("decode out").stdout
@@ -1138,6 +1154,36 @@ test "a copy saves the instant that a damaged frame would have cost" with scenar
       exit_code: 1,
       stdout: decoded_example(),
       stderr: "skipped 72 damaged bytes at offset 457\nreleased 6 of 6 instants\n",
+    }
+  })
+}
+
+test "with nothing lost, the copies change nothing that's printed" (seed: u64) with scenarios {
+  var rng = random.new(seed)
+  instants = drawn_instants(edit rng)
+  options = narrow_model.Options {
+    ..drawn_options(edit rng),
+    max_frames: 1 + rng.below(12),
+    send_twice: false,
+  }
+
+  arguments = "{as_arguments(options)} --announce-every {1 + rng.below(5)}ms"
+  followed = ["", "--station 9"][rng.below(2)]
+  with_tool(() => {
+    write_file("stations", "station,x,y,z\n9,1,2,3\n10,1,2,3\n")
+    write_file(
+      "in",
+      reports.measurements_header + instants.map(each => as_decoded(each, each.rows)).join(""),
+    )
+    once = run_command("pack {arguments} -o once")
+    twice = run_command("pack {arguments} -o twice --send-twice")
+    if once.exit_code != 0 {
+      expect twice == once
+      return
+    }
+
+    for command in ["decode", "instants", "gaps --max-age 1ms"] {
+      expect run_command("{command} twice {followed}") == run_command("{command} once {followed}")
     }
   })
 }

@@ -12,6 +12,7 @@ pub data Options {
   priority: List<Int>,
   min_satellites: Int?,
   hold_ms: Int,
+  send_twice: Bool,
 }
 
 pub data Outcome {
@@ -73,6 +74,12 @@ fn outcome(instant: Instant, recent: [Outcome], options: Options) -> Outcome fai
   }
 
   Outcome { instant, sent, crowded_out, held, dropped_satellites }
+}
+
+// Returns the index of each frame that goes on the air for these rows.
+pub fn on_air(rows: [Row], options: Options) -> List<Int> {
+  once = List.filled_by(frames(rows, options), index => index)
+  if options.send_twice { (once + once).first_items(options.max_frames) } else { once }
 }
 
 pub fn frames(rows: [Row], options: Options) -> Int {
