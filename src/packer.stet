@@ -120,6 +120,19 @@ pub spec fn Packing.carries(self, observation: Observation, settings: Settings) 
     and @batch.instant.time == time
     and (@announcement is none or @announcement == Announcement { site, time })
     and @chosen().is_sound(measurements.items, settings)
+    and @has_due_copies(settings)
+}
+
+// Whether it keeps to the radio's limit, copies and all, and no other copy that was asked for
+// would.
+spec fn Packing.has_due_copies(self, settings: Settings) -> Bool {
+  on_air = @instant_messages().size
+  on_air <= settings.radio.max_frames
+    and if settings.send_twice {
+      on_air == 2 * @parts.size or on_air == settings.radio.max_frames
+    } else {
+      on_air == @parts.size
+    }
 }
 
 pub spec fn Packing.chosen(self) -> Choice { Choice { parts: @parts, omitted: @omitted } }
