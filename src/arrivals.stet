@@ -114,3 +114,35 @@ pub proof fn is_usable_from_release(heard: [Message], instant: Instant, now: Int
     is_usable_from_release(heard[..last], instant, now)
   }
 }
+
+// Hearing some messages again changes no instant's time of release, whatever follows them.
+pub proof fn repeats_change_nothing(
+  earlier: [Message],
+  repeats: [Message],
+  later: [Message],
+  instant: Instant,
+) {
+  require every each in repeats { earlier.has(each) }
+  decreases repeats.size + later.size
+  claim release_time(earlier + repeats + later, instant) == release_time(earlier + later, instant)
+
+  order_is_ignored(earlier + repeats + later, earlier + later, instant)
+  if later.last() is some(last) {
+    between = later[..later.size - 1]
+    repeats_change_nothing(earlier, repeats, between, instant)
+    release_time_is_set_once(earlier + repeats + between, last, instant)
+    release_time_is_set_once(earlier + between, last, instant)
+  } else if repeats.last() is some(last) {
+    fewer = repeats[..repeats.size - 1]
+    repeats_change_nothing(earlier, fewer, [], instant)
+    order_is_ignored(earlier + fewer, earlier, instant)
+    release_time_is_set_once(earlier + fewer, last, instant)
+  }
+}
+
+pub proof fn order_is_ignored(one: [Message], other: [Message], instant: Instant) {
+  require every each: Message { one.has(each) == other.has(each) }
+  claim has_all_frames(one, instant) == has_all_frames(other, instant)
+  claim is_usable(one, instant) == is_usable(other, instant)
+  claim clock_after(one) == clock_after(other)
+}

@@ -1,5 +1,6 @@
 // Turns the bases' measurements into a broadcast.
 import crc
+import ./arrivals
 import ./choice { Choice, Omitted }
 import ./frame
 import ./grid
@@ -211,6 +212,32 @@ pub spec fn announces(packings: [Packing], site: Site) -> Bool {
 
 pub spec fn messages_of(packings: [Packing]) -> List<Message> {
   packings.flat_map(each => each.announcement_messages() + each.instant_messages())
+}
+
+// What the same packings would send with no copies.
+pub spec fn originals_of(packings: [Packing]) -> List<Message> {
+  packings.flat_map(each => each.announcement_messages() + part_messages(each.batch, each.parts))
+}
+
+// The copies add no new message, and change no instant's time of release, whatever follows them.
+pub proof fn copies_only_repeat(packings: [Packing], later: [Message], instant: Instant) {
+  decreases packings.size
+  claim every each: Message {
+    messages_of(packings).has(each) == originals_of(packings).has(each)
+  }
+
+  claim arrivals.release_time(messages_of(packings) + later, instant)
+    == arrivals.release_time(originals_of(packings) + later, instant)
+
+  if packings.last() is some(last) {
+    earlier = packings[..packings.size - 1]
+    originals = last.announcement_messages() + part_messages(last.batch, last.parts)
+    copies = part_messages(last.batch, last.parts)[..last.copy_count]
+    prove messages_of(packings) == messages_of(earlier) + originals + copies
+    prove originals_of(packings) == originals_of(earlier) + originals
+    arrivals.repeats_change_nothing(messages_of(earlier) + originals, copies, later, instant)
+    copies_only_repeat(earlier, originals + later, instant)
+  }
 }
 
 pub proof fn lists_just_the_packings(packings: [Packing]) {

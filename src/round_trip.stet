@@ -24,6 +24,32 @@ pub proof fn clean_link_loses_nothing(observations: [Observation], settings: Set
   }
 }
 
+// With nothing lost, the paver hears the same messages as it would with the copies taken out, and
+// each instant has the same status and time of release.
+pub proof fn copies_change_nothing(
+  observations: [Observation],
+  settings: Settings,
+  instant: Instant,
+) {
+  claim if packer.pack(observations, settings) returns sent {
+    (every each: Message {
+      frame.messages_in(sent.bytes).has(each) == packer.originals_of(sent.packings).has(each)
+    })
+      and receiver.status_after(frame.messages_in(sent.bytes), instant)
+        == receiver.status_after(packer.originals_of(sent.packings), instant)
+  }
+
+  if packer.pack(observations, settings) returns sent {
+    frame.scans_back(sent.bytes, packer.messages_of(sent.packings))
+    packer.copies_only_repeat(sent.packings, [], instant)
+    arrivals.order_is_ignored(
+      packer.messages_of(sent.packings),
+      packer.originals_of(sent.packings),
+      instant,
+    )
+  }
+}
+
 // However the frames are lost, repeated or reordered, a release has all that was chosen from one
 // observation, with that observation's own time and position. It's just what `plan` shows.
 pub proof fn lossy_link_misleads_nobody(
