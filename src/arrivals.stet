@@ -127,16 +127,10 @@ pub proof fn repeats_change_nothing(
   claim release_time(earlier + repeats + later, instant) == release_time(earlier + later, instant)
 
   order_is_ignored(earlier + repeats + later, earlier + later, instant)
-  if later.last() is some(last) {
-    between = later[..later.size - 1]
-    repeats_change_nothing(earlier, repeats, between, instant)
-    release_time_is_set_once(earlier + repeats + between, last, instant)
-    release_time_is_set_once(earlier + between, last, instant)
-  } else if repeats.last() is some(last) {
-    fewer = repeats[..repeats.size - 1]
-    repeats_change_nothing(earlier, fewer, [], instant)
-    order_is_ignored(earlier + fewer, earlier, instant)
-    release_time_is_set_once(earlier + fewer, last, instant)
+  if not later.is_empty() {
+    repeats_change_nothing(earlier, repeats, later[..later.size - 1], instant)
+  } else if not repeats.is_empty() {
+    repeats_change_nothing(earlier, repeats[..repeats.size - 1], [], instant)
   }
 }
 

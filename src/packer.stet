@@ -234,7 +234,6 @@ pub proof fn copies_only_repeat(packings: [Packing], later: [Message], instant: 
     originals = last.announcement_messages() + part_messages(last.batch, last.parts)
     copies = part_messages(last.batch, last.parts)[..last.copy_count]
     prove messages_of(packings) == messages_of(earlier) + originals + copies
-    prove originals_of(packings) == originals_of(earlier) + originals
     arrivals.repeats_change_nothing(messages_of(earlier) + originals, copies, later, instant)
     copies_only_repeat(earlier, originals + later, instant)
   }
