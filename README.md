@@ -66,11 +66,51 @@ radio can't carry that many, tune these options, and then give `pack` the same o
 
 The summaries' "dropped signal" lines count held signals too.
 
+## Sending twice on a noisy site
+
+One lost frame costs the paver its whole instant. If `instants` often shows `incomplete`, and the
+radio has frames to spare, give `pack` the option `--send-twice`. An instant with frames A and B then
+goes out as A, B, A, B, and the paver needs only one of each. That doubles the instant's airtime. It
+won't help with an outage that takes both copies, nor with a missed position: announcements aren't
+copied, so shorten `--announce-every` for those.
+
+Here the same frame is spoiled in two broadcasts. Sent once, it costs an instant:
+
+    $ tmp/paver pack examples/measurements.csv -s examples/stations.csv -o tmp/once.bin --frame-bytes 100
+    packed 6 instants into 13 frames, 1,071 bytes
+    $ printf static | dd of=tmp/once.bin bs=1 seek=100 conv=notrunc 2> /dev/null
+    $ tmp/paver gaps tmp/once.bin
+    from,to,seconds,incomplete,no_position,late
+    2027-01-07T08:00:00.000Z,2027-01-07T08:00:01.000Z,1.000,1,0,0
+    skipped 94 damaged bytes at offset 31
+    released 5 of 6 instants, 1 incomplete
+    1 gap: no complete, fresh set for 1.000 of 7.000 seconds
+
+Sent twice, it costs nothing:
+
+    $ tmp/paver pack examples/measurements.csv -s examples/stations.csv -o tmp/twice.bin --frame-bytes 100 --send-twice
+    packed 6 instants into 25 frames, 2,111 bytes
+    $ printf static | dd of=tmp/twice.bin bs=1 seek=100 conv=notrunc 2> /dev/null
+    $ tmp/paver gaps tmp/twice.bin
+    from,to,seconds,incomplete,no_position,late
+    skipped 94 damaged bytes at offset 31
+    released 6 of 6 instants
+    0 gaps: no complete, fresh set for 0.000 of 7.000 seconds
+
+**Copies count toward `--max-frames`,** and only get the room that the measurements leave. Under
+`--max-frames 3`, the instants above go out as A, B, A, and `pack` adds this to its summary:
+
+    --max-frames left no room to copy every frame in 6 of 6 instants
+
+`plan` takes the option too, and counts the copies in `frames` alone. So to send everything twice, the
+radio needs double the frames in `plan`'s last line. The `frames_heard` and `frames_sent` of
+`instants` count a frame once, however often it comes.
+
 ## Commands
 
 | Command | What it does | Options, with their defaults |
 |-|-|-|
-| `pack MEASUREMENTS -s STATIONS -o OUT` | Saves a broadcast | `--frame-bytes 255`, `--max-frames 8` for each instant, `-p SIGNAL` repeated with the best first, `--announce-every 10s`, `--min-satellites N`, `--hold TIME` |
+| `pack MEASUREMENTS -s STATIONS -o OUT` | Saves a broadcast | `--frame-bytes 255`, `--max-frames 8` for each instant, `-p SIGNAL` repeated with the best first, `--announce-every 10s`, `--min-satellites N`, `--hold TIME`, `--send-twice` |
 | `plan MEASUREMENTS -s STATIONS` | Lists the frames that each instant would take, and what it would leave out | Those of `pack` |
 | `decode BROADCAST` | Prints the released measurements, with their base's position | `--station N` |
 | `instants BROADCAST` | Lists each instant as `released`, `incomplete` or `no_position` | `--station N` |
@@ -117,7 +157,8 @@ of the row's station, or `pack` refuses the table and names the first such line.
 moved, pack each setup separately. To correct a position on purpose, remove those columns.
 
 Input is held in memory. A day of 100 measurements a second is packed or planned in about 8 seconds
-and 1 GB, and decodes in under 2 seconds and about 200 MB.
+and 1 GB, and decodes in under 2 seconds and about 200 MB. Sent twice, it decodes in under 3 seconds
+and about 250 MB.
 
 ## What's proved
 
@@ -129,10 +170,13 @@ bytes to the instants and gaps that are handed to the tables.
   position that its station is sent under. That comparison of a field with a number is only tested.
 - Each instant's frames carry its chosen measurements under its own base and time, with the right
   count and indexes. That base's position has been announced before them.
-- Frames keep to `--frame-bytes`, and an instant's measurements to `--max-frames`. An announcement is
-  a frame on top of those.
-- An instant sends each of its measurements once, but for the signals that are crowded out or held,
-  and the satellites that are left out.
+- Frames keep to `--frame-bytes`, and an instant's frames, with their copies, to `--max-frames`. An
+  announcement is a frame on top of those.
+- With `--send-twice`, an instant's frames are sent again straight after its last, in order, until
+  all are copied or `--max-frames` is reached. A copy is byte for byte the frame that it repeats.
+  Nothing else is copied, and nothing at all without the option.
+- Copies aside, an instant sends each of its measurements once, but for the signals that are crowded
+  out or held, and the satellites that are left out.
 - A signal other than the best is crowded out just when no way of cutting the ordered measurements
   into frames would have carried it and the better ones. Another order can sometimes carry more.
 - A satellite is left out only when the best signal alone doesn't fit, and then one more wouldn't
@@ -141,9 +185,10 @@ bytes to the instants and gaps that are handed to the tables.
   satellites as `--min-satellites` allows.
 - Just the signals that `--hold` calls for are held. Once a signal is crowded out, its station doesn't
   send it again until that time has passed, except as an instant's best signal.
-- `plan`'s table is handed the summaries of a real packing, each with its instant's count of frames
-  and what it leaves out. The count behind `frames_needed` is the least `--max-frames` that would
-  carry the whole instant. If none would, it's proved to be over 255, and its value is only tested.
+- `plan`'s table is handed the summaries of a real packing, each with its instant's counts of frames
+  and copies, and what it leaves out. The count behind `frames_needed` is the least `--max-frames` that
+  would carry the whole instant once. If none would, it's proved to be over 255, and its value is only
+  tested.
 
 **Decoding**
 - A frame decodes to exactly what was encoded, so each value keeps its satellite, signal, station
@@ -165,6 +210,8 @@ bytes to the instants and gaps that are handed to the tables.
 
 **Both together** (src/round_trip.stet)
 - If nothing is lost, every instant is released and no damage is listed.
+- If nothing is lost and no `--station` is given, each instant has the same status and time of release
+  as it would with the copies taken out.
 - However the frames of one run of `pack` are lost, repeated or reordered, a released instant has
   all that was chosen for it and nothing else, with its own time and exactly its own base's position.
   What it lacks is just what its summary lists, and it has that summary's count of frames.
@@ -189,6 +236,9 @@ bytes to the instants and gaps that are handed to the tables.
 - `plan`'s printed rows, the order of its lists, its exit code, and that a refusal names the first
   instant that's too large. Its table and what `pack` sends are compared with a plain model's on
   drawn tables, and with each other on an hour's.
+- That `--send-twice` changes no bytes but the copies, and that with nothing lost, `decode`, `instants`
+  and `gaps` print the same with it as without. Both are checked on an hour's table, and the second
+  on drawn tables too.
 - That with `--station`, other stations' intact frames change no row, nor the order of rows. NOTES.md
   has the one exception, for a frame that was cut.
 - The counts of frames heard, of a gap's causes and of dropped signals and satellites, how often a
