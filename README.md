@@ -162,12 +162,13 @@ and about 250 MB.
 
 ## What's proved
 
-The proofs run from the measurements, once they've been read, to a broadcast's bytes, and from any
-bytes to the instants and gaps that are handed to the tables.
+The proofs cover turning measurements into a broadcast's bytes, and any bytes into instants and gaps.
+Reading the tables and options, saving, and printing are [only tested](#whats-only-tested).
 
 **Packing**
-- A table is accepted only if each row's `base_x`, `base_y` and `base_z` pass a comparison with the
-  position that its station is sent under. That comparison of a field with a number is only tested.
+- A table is accepted only if each row's `base_x`, `base_y` and `base_z` pass a check against its
+  station's position. That the check compares the numbers correctly is only tested. A column that's
+  spelled any other way, such as `Base_x` or with a space before it, isn't checked.
 - Each instant's frames carry its chosen measurements under its own base and time, with the right
   count and indexes. That base's position has been announced before them.
 - Frames keep to `--frame-bytes`, and an instant's frames, with their copies, to `--max-frames`. An
@@ -177,18 +178,19 @@ bytes to the instants and gaps that are handed to the tables.
   Nothing else is copied, and nothing at all without the option.
 - Copies aside, an instant sends each of its measurements once, but for the signals that are crowded
   out or held, and the satellites that are left out.
-- A signal other than the best is crowded out just when no way of cutting the ordered measurements
-  into frames would have carried it and the better ones. Another order can sometimes carry more.
-- A satellite is left out only when the best signal alone doesn't fit, and then one more wouldn't
-  have fitted. At least `--min-satellites` are sent, and each ranks above all that are left out.
+- A signal other than the best is crowded out just when it doesn't fit along with the better ones.
+- A satellite that has the instant's best signal is left out only when that signal alone doesn't fit.
+  Then the highest-ranked are kept: as many as fit, and at least `--min-satellites`.
+  **A satellite without the best signal isn't protected.** It's lost if all its signals are crowded
+  out or held, and isn't listed in `dropped_satellites`. So an instant can go out with fewer than
+  `--min-satellites`.
 - An instant is refused as too large only if its best signal doesn't fit, either whole or for as few
   satellites as `--min-satellites` allows.
 - Just the signals that `--hold` calls for are held. Once a signal is crowded out, its station doesn't
-  send it again until that time has passed, except as an instant's best signal.
-- `plan`'s table is handed the summaries of a real packing, each with its instant's counts of frames
-  and copies, and what it leaves out. The count behind `frames_needed` is the least `--max-frames` that
-  would carry the whole instant once. If none would, it's proved to be over 255, and its value is only
-  tested.
+  send it again in that run of `pack` until the hold has passed, except as an instant's best signal.
+- `plan` takes each instant's frames, copies and losses from a real packing of the table.
+- `frames_needed` is worked out as the least `--max-frames` that would carry the whole instant once.
+  If even 255 wouldn't, it's proved to be over 255, and its exact value is only tested.
 
 **Decoding**
 - A frame decodes to exactly what was encoded, so each value keeps its satellite, signal, station
@@ -200,32 +202,39 @@ bytes to the instants and gaps that are handed to the tables.
   arrived, with just the measurements in those frames. `--station` leaves out only other stations'.
 - With `--station`, that station's good frames alone decide which instants are listed, their status,
   their times of release and the gaps within a given period.
-- A released instant's position was announced under its own station's number, and has the
-  fingerprint that its frames carry.
-- Each instant of which any frame arrived is listed once, in order of time, with the right status
+- An instant is released only with a position that its own station announced, and whose checksum
+  matches the one in the instant's frames.
+- Each instant of which a good frame arrived is listed once, in order of time, with the right status
   and time of release.
 - Within the period that's judged, the gaps are exactly the times at which the frames that had
-  arrived gave no complete, fresh set. `gaps` gives its all-clear just when there are none, and each
-  end of the recording is either undamaged or has its time given.
+  arrived gave no complete, fresh set. Any base's set counts, unless `--station` names one. That the
+  period is the one you asked for, or the right default, is only tested.
+- `gaps` exits with 0 just when it finds no gap, the recording's first byte is undamaged or `--from`
+  is given, and its last byte is undamaged or `--to` is given. **That doesn't show that a whole shift
+  was covered, unless you give both.** An outage at either end can pass if it left no bytes, or if
+  one stray good frame lies beyond its damage.
 
 **Both together** (src/round_trip.stet)
 - If nothing is lost, every instant is released and no damage is listed.
 - If nothing is lost and no `--station` is given, each instant has the same status and time of release
   as it would with the copies taken out.
 - However the frames of one run of `pack` are lost, repeated or reordered, a released instant has
-  all that was chosen for it and nothing else, with its own time and exactly its own base's position.
-  What it lacks is just what its summary lists, and it has that summary's count of frames.
+  its own time, exactly its own base's position, and its own measurements and no others. It lacks
+  only the signals and satellites that `pack` left out, and has as many frames as `pack` made for it,
+  copies aside.
 
 ### Where the proofs stop
 
 - They don't show that damage always spoils a checksum. That's a CRC-32, which catches accidents and
   not forgery.
-- Where several runs of `pack` share a link, two positions under the *same* station number are told
-  apart by a CRC-32, and so are two packings of one instant. Each pair has about one chance in four
-  billion of being mixed up.
-- They take a frame's time of arrival to be what [Commands](#commands) says it is.
-- Most are about calls that return. Only the choice of what an instant sends and the search for the
-  next frame are proved to end without a panic, given enough memory.
+- Where several runs of `pack` are joined or share a link, as for a base that moved, two positions
+  under the *same* station number are told apart by a CRC-32. So are two packings of one instant.
+  Each pair has about one chance in four billion of being mixed up.
+- "Fits" means with the measurements in order of satellite and then signal. Another order can
+  sometimes carry more.
+- A frame's time of arrival is taken to be what [Commands](#commands) says it is.
+- Most proofs don't rule out a crash or a hang. Only choosing what an instant sends and searching for
+  the next frame are proved always to finish, given enough memory.
 
 ## What's only tested
 
