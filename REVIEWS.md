@@ -49,3 +49,55 @@ The owner has already settled these, and they behave as described:
 - Readings that are chosen to spell a frame pass as one if the frame around them is spoiled.
 - Without `--station`, a neighbor's sets hide your own base's silence, and its clock can make yours late.
 - A signal can be dropped that another grouping of the measurements would have carried.
+
+## 2027-01-08, a second review, at 3b6e3f6
+
+**No bug found.** The code is as it was for the review above, so its cases still stand.
+
+### What was tried, on the built program
+- 30,000 rows with one garbled time or number, including offsets, exponents and values that would
+  wrap at 8 to 128 bits. Each was refused with exit code 2, or decoded to exactly its value.
+- Extra columns named like the real ones, a table quoted inside a cell, two tables joined, `base_x`
+  behind a byte-order mark, and a refusal's line number after blank lines and quoted line breaks.
+- Repeated and empty options, 32 ways to write a duration, and file names that aren't UTF-8.
+- `pack` killed while saving, and four at once saving to one file. It was always whole, old or new.
+- A recording emptied while `decode` printed it, and slow, nonblocking and closed standard streams.
+- All 1,024 ways to lose frames from two instants that were sent twice, and an hour sent twice with
+  25,358 runs of damage.
+- A ten-hour shift of 144 measurements ten times a second, which is a 5.2 GB table. Sent twice, it
+  packed in 34 seconds and 9 GB, and decoded to the same bytes in 10 seconds. In 50-byte frames it
+  made a 4.6 GB recording, in which `gaps` placed damage past the first 4 GiB correctly.
+
+### For the owner to decide, worst first
+1. **An instant that's split between two runs of `pack` loses its second half without a word.** Cut
+   examples/measurements.csv after line 21, give both pieces the header, pack each, and join the
+   files. `decode` prints 48 of the 52 rows, says `released 6 of 6 instants` and exits with 0, though
+   08:00:02 has lost all of satellite 24. With satellites 1 to 8 in one table and 33 to 40 in another,
+   for the same times, the whole second table vanishes. This follows NOTES.md's "the first to be whole
+   is used", but nothing says that a different packing arrived and was passed over.
+2. **Another crew's base with your number hides your outage, even with `--station`, `--from` and
+   `--to`.** Send station 17 each second for 10 seconds, interleaved with a station 17 that's 360 m
+   away and goes on for the whole minute. For that minute, `gaps --station 17` says `0 gaps` and exits
+   with 0, though your base had no fresh set for 49 seconds. `instants` shows pairs of identical rows.
+   Only `decode` tells the two apart, and it pairs each with the right position. No option follows
+   one position, and nothing warns that two were on the air at once.
+3. **One wrong date spoils `gaps` for every run joined after it.** Pack a minute of station 17 along
+   with one row dated the next day, and append a run for the following minute. `gaps --station 17`
+   over the two minutes shows a 59-second gap with 60 instants late, though nothing was lost. Joining
+   an afternoon's setup before the morning's likewise makes the whole morning a gap. Both follow the
+   rule for times of arrival, but README.md's limits give only a neighbor's clock, and NOTES.md's "join
+   the files" gives no order.
+4. **A position that can't be on Earth is announced.** The stations' row `17,52.0116,4.3571,45.2`,
+   which is a latitude, longitude and height, is packed as meters with exit code 0. So is `17,0,0,0`.
+5. **Ditto marks in an ignored column swallow rows.** Give five rows a last column `note`, with `trees`
+   in the first and a lone `"` in the others. Rows 3 and 5 aren't sent, and `pack` exits with 0. That's
+   correct CSV, since each pair of marks quotes a line break, but the summary counts no rows to show it.
+6. **Of a repeated option, only the last counts.** `gaps --station 99 --station 17` exits with 0 when
+   99 was never heard. `pack m.csv -s a.csv -s b.csv -o a.csv` replaces the table a.csv. Since `-p`
+   does add up, a user could expect these to.
+7. **`-o` to a terminal device that isn't in raw mode spoils frames.** The example, packed to a
+   pseudo-terminal, gained 2 bytes and lost 2 of its 6 instants, while `pack` exited with 0. In raw mode
+   it was intact. A real serial port wasn't tried.
+8. Two small ones, neither of which loses data. Two extra columns that are both called `note` refuse
+   the table, though README.md says that other columns are ignored. And for 64 satellites with 4 signals
+   in 50-byte frames, `plan` advises 256 frames, though `--max-frames` stops at 255.
