@@ -458,6 +458,22 @@ test "a table is packed just when no field contradicts its station" (seed: u64) 
   })
 }
 
+fn misspelling_of(name: Str) -> CommandResult {
+  refusal("in: a header is nearly {name}, so spell it just that way, with no capitals or spaces")
+}
+
+test "a nearly right header doesn't let a wrong position through" with scenarios {
+  header = "time,station,satellite,signal,range,phase,strength,base_x,Base_y,base_z\n"
+  with_tool(() => {
+    write_file(
+      "in",
+      "{header}{measured_at("08:00:00", 17)},3922604.5521,299233.0164,5003637.2310\n",
+    )
+    expect run_command("pack in -s stations -o out") == misspelling_of("base_y")
+    expect read_file_bytes("out") is none
+  })
+}
+
 // ## Following one station among others
 
 // Packs a measurement for each of these stations, at each of its seconds after 08:00.
