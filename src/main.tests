@@ -474,6 +474,48 @@ test "a nearly right header doesn't let a wrong position through" with scenarios
   })
 }
 
+// Draws capitals for a header, and spaces to go around it.
+fn respelled(edit rng: random.Rng, name: Str) -> Text {
+  spaces = ["", "", "", "", " ", "  ", "\t", "\u{a0}"]
+  var header = "{spaces[rng.below(spaces.size)]}"
+  for at in 0..name.size {
+    letter = name[at..at + 1]
+    header.add(if rng.below(8) == 0 { letter.upper_ascii() } else { letter })
+  }
+
+  header + spaces[rng.below(spaces.size)]
+}
+
+test "a column that reads as the base's is never ignored, and any other is" (seed: u64)
+    with scenarios {
+  var rng = random.new(seed)
+  (checked, others) = (["base_x", "base_y", "base_z"], ["base_xy", "base x", "base_", "my_base_z"])
+  name = if rng.below(3) > 0 { checked[rng.below(3)] } else { others[rng.below(4)] }
+  header = respelled(edit rng, name)
+  quote = ["", "\""][rng.below(2)]
+  field = ["", "5"][rng.below(2)]
+
+  // The column goes anywhere among those of decode's table.
+  var columns = reports.measurements_header.trim().split(',').map(each => "{each}")
+  var cells = "{measured_at("08:00:00", 17)},{morning_position}".split(',').map(each => "{each}")
+  kept = if header == name { 7 } else { 7 + rng.below(4) }
+  at = rng.below(kept + 1)
+  columns.insert(at, "{quote}{header}{quote}")
+  cells.insert(at, field)
+  with_tool(() => {
+    write_file("in", "{columns[..=kept].join(",")}\n{cells[..=kept].join(",")}\n")
+    write_file("out", "old")
+    shown = run_command("plan in -s stations")
+    packed = run_command("pack in -s stations -o out")
+    if others.has(name) or (header == name and field == "") {
+      expect packed.exit_code == 0 and shown.exit_code == 0
+    } else {
+      expect packed == if header == name { contradiction_on(2) } else { misspelling_of(name) }
+      expect shown == packed and read_file("out") == "old"
+    }
+  })
+}
+
 // ## Following one station among others
 
 // Packs a measurement for each of these stations, at each of its seconds after 08:00.
