@@ -36,6 +36,7 @@ These hold against accidents, and not against made-up input, since only `pack` w
 - A station's position is announced before its first instant, and before the first that's `--announce-every` later.
 - A station has one position in a run of `pack`. For a base that moved, pack each setup and join the files.
 - Spaces around a `base_x`, `base_y` or `base_z` field are ignored, so one with only spaces is blank. One that isn't a number is refused like one that differs.
+- Tabs, no-break spaces and any other white space count as spaces around a header.
 - `--from` and `--to` take just the times that the measurements' table does, so they refuse a leap second.
 - A frame that lost its last bytes still counts as good if the next frame begins with the same ones, and so does that next frame.
 - `pack` refuses a table with no rows, a repeated station or cell, and an output file that's one of its inputs, whether that's named or given by `<`. It can't tell what's behind a pipe or `-o -`. A refusal leaves the output as it was.

@@ -154,7 +154,9 @@ columns are ignored. A value that a frame can't carry exactly is refused, and ne
 
 A `base_x`, `base_y` or `base_z` that isn't blank must be exactly the same number as that coordinate
 of the row's station, or `pack` refuses the table and names the first such line. If the base was
-moved, pack each setup separately. To correct a position on purpose, remove those columns.
+moved, pack each setup separately. To correct a position on purpose, remove those columns. A header
+that would be one of them but for capitals or spaces around it, such as `Base_y`, is refused whatever
+its column holds.
 
 Input is held in memory. A day of 100 measurements a second is packed or planned in about 8 seconds
 and 1 GB, and decodes in under 2 seconds and about 200 MB. Sent twice, it decodes in under 3 seconds
@@ -167,8 +169,8 @@ Reading the tables and options, saving, and printing are [only tested](#whats-on
 
 **Packing**
 - A table is accepted only if each row's `base_x`, `base_y` and `base_z` pass a check against its
-  station's position. That the check compares the numbers correctly is only tested. A column that's
-  spelled any other way, such as `Base_x` or with a space before it, isn't checked.
+  station's position. That the check compares the numbers correctly is only tested, and so is the
+  refusal of a header such as `Base_x`. A column with any other name, such as `base x`, isn't checked.
 - Each instant's frames carry its chosen measurements under its own base and time, with the right
   count and indexes. That base's position has been announced before them.
 - Frames keep to `--frame-bytes`, and an instant's frames, with their copies, to `--max-frames`. An

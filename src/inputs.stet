@@ -1,5 +1,6 @@
 // Reads the two CSV tables that a broadcast is packed from.
 import csv
+import unicode
 import ./measurement { Cell, Measurement, MeasurementSet, Phase, Range, Reading, Satellite, Signal }
 import ./packer { Observation }
 import ./station { Coordinate, FineMeters, Position, Site, Station }
@@ -20,8 +21,12 @@ data MeasurementRow {
 
 MeasurementRow is csv.Csv
 
+// The optional columns of the measurements' table.
+pub type BaseColumn = base_x | base_y | base_z
+
 pub type Problem =
   | no_rows
+  | misspelled(BaseColumn)
   | bad_time(line: Int)
   | repeated_station(line: Int)
   | unknown_station(line: Int)
@@ -32,6 +37,8 @@ pub Problem is Shown {
   fn text(self) -> LogLine {
     match self {
       :no_rows => "the table has no rows"
+      :misspelled(column) =>
+        "a header is nearly {column.name}, so spell it just that way, with no capitals or spaces"
       :bad_time(line) => "line {line}: the time must look like 2027-01-07T08:00:00Z, and be a whole millisecond from 1970 on, outside a leap second"
       :repeated_station(line) => "line {line}: this station already has a position"
       :unknown_station(line) => "line {line}: this station isn't in the table of stations"
@@ -77,6 +84,7 @@ pub fn read_observations(text: Str, positions: Map<Station, Position>) -> List<O
   }
 
   var rows = csv.named_reader(text, ','), by_instant = Map<(Time, Station), Observation>()
+  refuse_misspellings(rows.names)
   while rows.next() {
     invariant every key, each in by_instant {
       key == (each.time, each.site.station)
@@ -104,6 +112,14 @@ pub fn read_observations(text: Str, positions: Map<Station, Position>) -> List<O
   prove packer.are_unambiguous(observations)
   observations.sort_by(each => (each.time, each.site.station))
   observations
+}
+
+// A column that's nearly one of the base's would be ignored, and so would go unchecked.
+fn refuse_misspellings(headers: [Text]) {
+  for header in headers {
+    column = BaseColumn.from_name(unicode.trim(header).lower_ascii()) else continue
+    if header != column.name { fail Problem.misspelled(column) }
+  }
 }
 
 // The fields are read as text, so that one which isn't a coordinate gets the same refusal.
