@@ -615,6 +615,31 @@ test "--station gives the rows of that station's frames alone" (seed: u64) with 
   })
 }
 
+// ## Two bases with one number
+
+// What a station 17 at this position sends, for each of its first seconds after 08:00.
+fn messages_from(position: Str, seconds: Int) -> List<message.Message> {
+  write_tables(List.filled_by(seconds, second => measured_at("08:00:{second.zero_pad(2)}", 17)))
+  write_file("stations", "station,x,y,z\n17,{position}\n")
+  samples.messages_in(packed_example())
+}
+
+test "another base with our number doesn't hide our outage" with scenarios {
+  minute = "--from 2027-01-07T08:00:00Z --to 2027-01-07T08:01:00Z"
+  with_tool(() => {
+    ours = messages_from(morning_position, 10)
+    theirs = messages_from("3922604.5521,299233.0164,5003637.2310", 60)
+    write_file("heard", (ours + theirs).sorted_by(each => each.time()).flat_map(frame.encode))
+    expect run_command("gaps heard --station 17 {minute}") == CommandResult {
+      exit_code: 1,
+      stdout: "from,to,seconds,incomplete,no_position,late\n",
+      stderr: "released 70 of 70 instants\n"
+        + "0 gaps: no complete, fresh set for 0.000 of 60.000 seconds\n"
+        + "two bases used station 17 at once, first at 2027-01-07T08:00:00.000Z\n",
+    }
+  })
+}
+
 // ## The commands against a plain model
 
 // Two of the bases share a number, as one that was moved does.
