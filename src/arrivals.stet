@@ -2,7 +2,7 @@
 // and none of it runs.
 import ./measurement { Measurement }
 import ./message { Batch, Instant, Message, Part, Slot }
-import ./station { Base, Site }
+import ./station { Base, Site, Station }
 import ./times { Time }
 
 pub spec fn is_usable(heard: [Message], instant: Instant) -> Bool {
@@ -17,6 +17,26 @@ pub spec fn has_all_frames(heard: [Message], instant: Instant) -> Bool {
 
 pub spec fn has_any_frame(heard: [Message], instant: Instant) -> Bool {
   any each in heard { each is :part(part) and part.slot.batch.instant == instant }
+}
+
+// Whether two bases both sent a frame of an instant under this number, for this time.
+pub spec fn clash_at(heard: [Message], sender: Station, time: Time) -> Bool {
+  any one: Instant {
+    any other: Instant {
+      has_any_frame(heard, one)
+        and has_any_frame(heard, other)
+        and one.time == other.time == time
+        and one.base.station == other.base.station == sender
+        and one.base.fingerprint != other.base.fingerprint
+    }
+  }
+}
+
+pub spec fn has_clash(heard: [Message]) -> Bool {
+  opaque
+  any sender: Station {
+    any time: Time { clash_at(heard, sender, time) }
+  }
 }
 
 pub spec fn is_whole(heard: [Message], batch: Batch) -> Bool {

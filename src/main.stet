@@ -2,6 +2,7 @@
 import cli
 import io
 import system
+import ./arrivals
 import ./frame
 import ./gaps { Span }
 import ./inputs
@@ -157,10 +158,12 @@ fn why_too_large(settings: packer.Settings) -> Text {
 }
 
 fn decode(broadcast: [u8], options: Decode) -> u8 fails Failure {
+  spec heard = playback.followed_messages(frame.messages_in(broadcast), options.station)
   claim before reports.measurement_rows(release) {
-    release.comes_from(playback.followed_messages(frame.messages_in(broadcast), options.station))
-      and playback.follows(options.station, release.complete.batch.instant)
+    release.comes_from(heard) and playback.follows(options.station, release.complete.batch.instant)
   }
+
+  claim if succeeds and arrivals.has_clash(heard) { result == 1 }
 
   print(reports.measurements_header)
   summarize(
@@ -169,12 +172,9 @@ fn decode(broadcast: [u8], options: Decode) -> u8 fails Failure {
 }
 
 fn list_instants(broadcast: [u8], options: Decode) -> u8 fails Failure {
-  claim before reports.instants_table(outcomes) {
-    playback.are_outcomes_of(
-      outcomes,
-      playback.followed_messages(frame.messages_in(broadcast), options.station),
-    )
-  }
+  spec heard = playback.followed_messages(frame.messages_in(broadcast), options.station)
+  claim before reports.instants_table(outcomes) { playback.are_outcomes_of(outcomes, heard) }
+  claim if succeeds and arrivals.has_clash(heard) { result == 1 }
 
   played = playback.play(broadcast, options.station, _ => {})
   print(reports.instants_table(played.outcomes))
@@ -192,8 +192,8 @@ fn show_gaps(broadcast: [u8], options: Gaps) -> u8 fails Failure {
     }
   }
 
-  // It's all clear just when the paver could always steer, and each end of the recording is either
-  // undamaged or has its time given.
+  // It's all clear just when the paver could always steer, no two bases used one number at once,
+  // and each end of the recording is either undamaged or has its time given.
   spec knows_both_ends = every run in frame.damage_among(frame.pieces_in(broadcast)) {
     (run.offset > 0 or options.from is not none)
       and (run.offset + run.size < broadcast.size or options.to is not none)
@@ -202,9 +202,11 @@ fn show_gaps(broadcast: [u8], options: Gaps) -> u8 fails Failure {
   claim if succeeds {
     last gaps.find(_, judged, _) returned _
       and (result == 0)
-        == (knows_both_ends and every now in judged.from..judged.to {
-          playback.could_steer(heard, now, options.max_age.ms())
-        })
+        == (knows_both_ends
+          and not arrivals.has_clash(heard)
+          and every now in judged.from..judged.to {
+            playback.could_steer(heard, now, options.max_age.ms())
+          })
   }
 
   max_age_ms = options.max_age.ms()

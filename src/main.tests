@@ -640,6 +640,45 @@ test "another base with our number doesn't hide our outage" with scenarios {
   })
 }
 
+data Sent { number: Int, position: Int, time: Int }
+
+test "each number that two bases used at once is named, and no other" (seed: u64) with scenarios {
+  // On a bad link, some instants are incomplete or have no position.
+  var rng = random.new(seed), sent = List<Sent>(), broadcast = List<u8>()
+  is_link_good = rng.below(2) == 0
+  numbers = [2, 10, 300]
+  for _ in 0..1 + rng.below(20) {
+    drawn = Sent { number: numbers[rng.below(3)], position: rng.below(3), time: rng.below(4) }
+    site = samples.site_at(u16(drawn.number), drawn.position)
+    if is_link_good or rng.below(3) == 0 { broadcast += announcement_frame(site, rng.below(4)) }
+    parts = samples.parts_of(samples.observed(site, drawn.time, samples.sky(1 + rng.below(2), 1)))
+    for part in if is_link_good { parts[..] } else { parts[..1] } {
+      broadcast += frame.encode(:part(part))
+    }
+
+    sent.push(drawn)
+  }
+
+  followed: Int? = if rng.below(2) == 0 { none } else { sent[0].number }
+  warnings = numbers.filter(number => followed is none or followed == number).filter_map(number => {
+    own = sent.filter(each => each.number == number)
+    shared = own.filter(a => own.any(b => a.time == b.time and a.position != b.position))
+    "two bases used station {number} at once, first at {stamp(try shared.map(each => each.time).min())}"
+  })
+
+  options = if followed is some(number) { "--station {number}" } else { "" }
+  with_tool(() => {
+    // No set is missing from this period, and every clash comes before it.
+    for (command, summaries) in [("decode", 1), ("instants", 1), ("gaps --from {stamp(4)}", 2)] {
+      shown = run_command("{command} - {options}", input: broadcast)
+      expect shown.stderr.lines()[summaries..].join("\n") == warnings.join("\n")
+      if is_link_good or not warnings.is_empty() {
+        expect shown.exit_code == if warnings.is_empty() { 0 } else { 1 }
+      }
+    }
+  })
+}
+
 // ## The commands against a plain model
 
 // Two of the bases share a number, as one that was moved does.
