@@ -18,12 +18,14 @@
 12. `plan` tells exactly what `pack` sends, given the same tables and options.
 13. A copy is byte for byte the frame that it repeats.
 14. With nothing lost, `decode`, `instants` and `gaps` print the same for a table packed with `--send-twice` as for one packed without it. So nothing is left out or refused to make room for a copy.
+15. `gaps` gives no all-clear when two bases that it follows used one number at the same instant.
 
 These hold against accidents, and not against made-up input, since only `pack` writes frames.
 
 ## Other rules
 - A base that was moved is a different base, even if it kept its number. The 32-bit fingerprint is enough to tell them apart.
 - Any base counts, unless `--station` names one.
+- Two bases that used one number at once are reported wherever that is in the recording, even outside `--from` and `--to`. "First" means the earliest time, and not the first to arrive. An announcement alone isn't an instant, so it doesn't count.
 - An announcement doesn't count toward `--max-frames`.
 - If `--max-frames` cuts any instant's copies short, `pack` ends its summary with a line that says so, and still exits with 0. `plan` shows it only in its `frames` column.
 - `pack` doesn't regroup measurements to save a signal. Frames are filled in order of satellite and then signal, and "doesn't fit" means in that order.

@@ -132,7 +132,16 @@ so there are limits:
   that falls silent shows a gap. A neighbor's wrong clock still stretches that period, so give
   `--from` and `--to`.
 
-The exit code is 1 if `gaps` finds a gap, or damage at an end of the recording whose time wasn't
+Another crew's base may use your station's number, and its sets would then hide your base's outage.
+So if two instants, released or not, have the same station and time but different positions, `decode`,
+`instants` and `gaps` end with a line like this for each such station, and exit with 1:
+
+    two bases used station 17 at once, first at 2027-01-07T08:00:00.000Z
+
+Their tables still count both bases. With `--station`, only that station is checked. **Bases that
+never share a time pass as one that moved.**
+
+The exit code is also 1 if `gaps` finds a gap, or damage at an end of the recording whose time wasn't
 given. It's also 1 if `decode` or `instants` finds damage, a withheld instant or no instants, and if
 `plan` finds that anything is left out, though `pack` then exits with 0. It's 2 for a bad input or
 option, and 3 if the output can't be written.
@@ -211,10 +220,12 @@ Reading the tables and options, saving, and printing are [only tested](#whats-on
 - Within the period that's judged, the gaps are exactly the times at which the frames that had
   arrived gave no complete, fresh set. Any base's set counts, unless `--station` names one. That the
   period is the one you asked for, or the right default, is only tested.
-- `gaps` exits with 0 just when it finds no gap, the recording's first byte is undamaged or `--from`
-  is given, and its last byte is undamaged or `--to` is given. **That doesn't show that a whole shift
-  was covered, unless you give both.** An outage at either end can pass if it left no bytes, or if
-  one stray good frame lies beyond its damage.
+- Just the followed stations whose number two bases used at the same instant are found, each with the
+  first such time. If there's one, none of `decode`, `instants` and `gaps` exits with 0.
+- Otherwise `gaps` exits with 0 just when it finds no gap, the recording's first byte is undamaged or
+  `--from` is given, and its last byte is undamaged or `--to` is given. **That doesn't show that a
+  whole shift was covered, unless you give both.** An outage at either end can pass if it left no
+  bytes, or if one stray good frame lies beyond its damage.
 
 **Both together** (src/round_trip.stet)
 - If nothing is lost, every instant is released and no damage is listed.

@@ -3,11 +3,12 @@ import cli
 import io
 import system
 import ./arrivals
+import ./clashes
 import ./frame
 import ./gaps { Span }
 import ./inputs
 import ./measurement { SatelliteCount, Signal }
-import ./message { FrameCount }
+import ./message { FrameCount, Message }
 import ./packer { Broadcast, Observation }
 import ./plan { FrameBytes, Radio }
 import ./playback { Playback }
@@ -166,9 +167,9 @@ fn decode(broadcast: [u8], options: Decode) -> u8 fails Failure {
   claim if succeeds and arrivals.has_clash(heard) { result == 1 }
 
   print(reports.measurements_header)
-  summarize(
+  played =
     playback.play(broadcast, options.station, release => print(reports.measurement_rows(release)))
-  )
+  summarize(played, proof_only(heard))
 }
 
 fn list_instants(broadcast: [u8], options: Decode) -> u8 fails Failure {
@@ -178,7 +179,7 @@ fn list_instants(broadcast: [u8], options: Decode) -> u8 fails Failure {
 
   played = playback.play(broadcast, options.station, _ => {})
   print(reports.instants_table(played.outcomes))
-  summarize(played)
+  summarize(played, proof_only(heard))
 }
 
 fn show_gaps(broadcast: [u8], options: Gaps) -> u8 fails Failure {
@@ -233,8 +234,9 @@ fn show_gaps(broadcast: [u8], options: Gaps) -> u8 fails Failure {
   print(reports.gaps_table(found, played.outcomes, max_age_ms))
   io.print_error(reports.playback_summary(played))
   io.print_error(reports.gaps_summary(found, period))
-  has_warned = warn_of_damaged_ends(played.damage, broadcast.size, options)
-  if found.is_empty() and not has_warned { 0 } else { 1 }
+  has_damaged_end = warn_of_damaged_ends(played.damage, broadcast.size, options)
+  has_clash = warn_of_clashes(played, proof_only(heard))
+  if found.is_empty() and not has_damaged_end and not has_clash { 0 } else { 1 }
 }
 
 // Damage carries no time, so at an end of the recording it may stand for an outage of any length.
@@ -253,15 +255,31 @@ fn warn_of_damaged_ends(damage: [frame.Damage], broadcast_size: Size, options: G
   hides_start or hides_end
 }
 
+// Either base's sets may hide the other's outage. Returns whether there was a warning.
+fn warn_of_clashes(played: Playback, heard: ProofOnly<List<Message>>) -> Bool {
+  proved require playback.are_outcomes_of(played.outcomes, heard)
+
+  first_at = clashes.find(played.outcomes, heard)
+  for number in first_at.keys().sorted() {
+    time = times.format(first_at[number])
+    io.print_error("two bases used station {number} at once, first at {time}")
+  }
+
+  not first_at.is_empty()
+}
+
 fn period_edge(option: Str, given: times.Argument?, recorded: Int?) -> Int fails Failure {
   if given is some(argument) { return argument.time }
   recorded else fail :refused("the broadcast has no good frames, so {option} is needed")
 }
 
 // Returns the exit code.
-fn summarize(played: Playback) -> u8 {
+fn summarize(played: Playback, heard: ProofOnly<List<Message>>) -> u8 {
+  proved require playback.are_outcomes_of(played.outcomes, heard)
+
   io.print_error(reports.playback_summary(played))
-  if played.is_clean() { 0 } else { 1 }
+  has_clash = warn_of_clashes(played, heard)
+  if played.is_clean() and not has_clash { 0 } else { 1 }
 }
 
 fn print(text: Str) fails Failure {

@@ -86,6 +86,7 @@ spec fn has_delivered_all(heard: [Message]) -> Bool {
 pub spec fn are_outcomes_of(outcomes: [Outcome], heard: [Message]) -> Bool {
   opaque
   receiver.are_by_time(outcomes)
+    and receiver.ties_are_by_station(outcomes)
     and (every each in outcomes {
       each.status == receiver.status_after(heard, each.batch.instant)
     })

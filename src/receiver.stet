@@ -134,7 +134,7 @@ pub fn Receiver.outcomes(self) -> List<Outcome> {
   }
 
   claim every each in result { each.status == status_after(@heard, each.batch.instant) }
-  claim are_by_time(result)
+  claim are_by_time(result) and ties_are_by_station(result)
 
   unplaced = @unplaced()
   incomplete = @incomplete()
@@ -206,6 +206,14 @@ pub spec fn are_by_time(outcomes: [Outcome]) -> Bool {
   every j in 0..outcomes.size {
     every i in 0..j {
       outcomes[i].batch.instant.time <= outcomes[j].batch.instant.time
+    }
+  }
+}
+
+pub spec fn ties_are_by_station(outcomes: [Outcome]) -> Bool {
+  every j in 0..outcomes.size {
+    every i in 0..j {
+      if outcomes[i].time() == outcomes[j].time() { outcomes[i].station() <= outcomes[j].station() }
     }
   }
 }

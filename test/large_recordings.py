@@ -47,6 +47,7 @@ assert [int(row.split(b",")[-1]) for row in gaps] == [min(COUNT // 2, COUNT - i)
 # Whatever else a recording can pile up, with each command's exit code and count of rows.
 for name, frames_at, expected in [
     ("bases", lambda i: announcement(i, i) + first_part(i, i), [(0, COUNT), (0, COUNT), (0, 0)]),
+    ("bases at once", lambda i: announcement(0, i) + first_part(0, i), [(1, COUNT), (1, COUNT), (1, 0)]),
     ("unannounced bases", lambda i: first_part(i, i), [(1, 0), (1, COUNT), (1, 1)]),
     ("instants with no position", first_part, [(1, 0), (1, COUNT), (1, 1)]),
     ("incomplete instants", lambda i: first_part(i, frame_count=255), [(1, 0), (1, COUNT), (1, 1)]),
