@@ -1,7 +1,7 @@
 import ./samples { measured, observed, site_at }
 
 fn read_rows(rows: [Str]) -> List<Observation> {
-  positions = read_stations("station,x,y,z\n1,10,0,0\n2,20,0,0\n")
+  positions = read_stations("station,x,y,z\n1,6378010,0,0\n2,6378020,0,0\n")
   read_observations(
     "time,station,satellite,signal,range,phase,strength\n" + rows.join("\n"),
     positions,
@@ -17,9 +17,9 @@ test "rows in any order are grouped into instants" {
   ])
 
   expect found == [
-    observed(site_at(1, 10), 1000, [measured(1, 2)]),
-    observed(site_at(2, 20), 1000, [measured(1, 2), measured(3, 1)]),
-    observed(site_at(1, 10), 2000, [measured(1, 2)]),
+    observed(site_at(1, 6_378_010), 1000, [measured(1, 2)]),
+    observed(site_at(2, 6_378_020), 1000, [measured(1, 2), measured(3, 1)]),
+    observed(site_at(1, 6_378_010), 2000, [measured(1, 2)]),
   ]
 }
 
@@ -49,6 +49,8 @@ test "a table that's ambiguous or incomplete is refused" {
   expect read_rows(["1970-01-01T00:00:01Z,3,1,1,0,0,0"]) fails Problem.unknown_station(2)
   expect read_rows(["noon,1,1,1,0,0,0"]) fails Problem.bad_time(2)
   expect read_rows([]) fails Problem.no_rows
-  expect read_stations("station,x,y,z\n1,0,0,0\n1,0,0,1") fails Problem.repeated_station(3)
+  expect read_stations(
+    "station,x,y,z\n1,6378000,0,0\n1,6378000,0,1"
+  ) fails Problem.repeated_station(3)
   expect read_stations("") fails Problem.no_rows
 }

@@ -39,7 +39,7 @@ test "pack says what it sent and what it dropped" with scenarios {
 test "a refused pack leaves the output as it was" with scenarios {
   with_tool(() => {
     write_file("out", "old")
-    write_file("other", "station,x,y,z\n1,0,0,0\n")
+    write_file("other", "station,x,y,z\n1,6378000,0,0\n")
     expect run_command("pack in -s other -o out")
       == refusal("in: line 2: this station isn't in the table of stations")
     expect run_command("pack none -s stations -o out")
@@ -177,11 +177,11 @@ test "a moved base's measurements aren't paired with its old position" with scen
 }
 
 test "two stations keep their own positions, and the extreme values survive" with scenarios {
-  low = "1970-01-01T00:00:00.000Z,0,1,1,0.000,-549755813.888,0,-54975581.3888,0.0000,-0.0001\n"
-  high = "9999-12-31T23:59:59.999Z,65535,64,32,1099511627.775,549755813.887,255,1.0000,2.0000,54975581.3887\n"
+  low = "1970-01-01T00:00:00.000Z,0,1,1,0.000,-549755813.888,0,-6399999.9999,0.0000,-0.0001\n"
+  high = "9999-12-31T23:59:59.999Z,65535,64,32,1099511627.775,549755813.887,255,1.0000,2.0000,6399999.9999\n"
   header = reports.measurements_header
   with_tool(() => {
-    write_file("stations", "station,x,y,z\n65535,1,2,54975581.3887\n0,-54975581.3888,0,-0.0001\n")
+    write_file("stations", "station,x,y,z\n65535,1,2,6399999.9999\n0,-6399999.9999,0,-0.0001\n")
     write_file("in", header + high + low)
     _ = packed_example()
     expect run_command("decode out").stdout == header + low + high
@@ -189,6 +189,24 @@ test "two stations keep their own positions, and the extreme values survive" wit
       == CommandResult { stdout: header + high, stderr: "released 1 of 1 instant\n" }
     expect run_command("decode out --station 5")
       == CommandResult { exit_code: 1, stdout: header, stderr: "released 0 of 0 instants\n" }
+  })
+}
+
+test "a saved broadcast decodes, whatever its position" with scenarios {
+  (position, printed) = each(
+    (station.Position { x: -54975581.3888, y: 0, z: -0.0001 }, "-54975581.3888,0.0000,-0.0001"),
+    (station.Position { x: 1, y: 2, z: 54975581.3887 }, "1.0000,2.0000,54975581.3887"),
+    (station.Position { x: 0, y: 0, z: 0 }, "0.0000,0.0000,0.0000"),
+  )
+
+  site = station.Site { station: Station(17), position }
+  part = samples.parts_of(samples.observed(site, 0, samples.sky(1, 1)))[0]
+  with_tool(() => {
+    write_file("saved", announcement_frame(site, 0) + frame.encode(:part(part)))
+    expect run_command("decode saved") == CommandResult {
+      stdout: "{reports.measurements_header}{stamp(0)},17,1,1,101.000,-101.000,2,{printed}\n",
+      stderr: "released 1 of 1 instant\n",
+    }
   })
 }
 
@@ -338,7 +356,7 @@ test "a table that's ambiguous or empty is refused with its line" with scenarios
     expect run_command(command, input: "{header}{row}{row}")
       == refusal("-: line 3: this instant already has a value for this satellite and signal")
     expect run_command(command, input: header) == refusal("-: the table has no rows")
-    write_file("stations", "station,x,y,z\n17,0,0,0\n17,0,0,1\n")
+    write_file("stations", "station,x,y,z\n17,6378000,0,0\n17,6378000,0,1\n")
     expect run_command(command, input: "{header}{row}")
       == refusal("stations: line 3: this station already has a position")
   })
@@ -430,7 +448,7 @@ test "a table is packed just when no field contradicts its station" (seed: u64) 
     number = 1 + rng.below(2)
     for (_, axis) in axes {
       is_wrong = rng.below(10) == 0
-      meters = 10 * number + axis
+      meters = 3_670_000 + 10 * number + axis
       fields = if is_wrong { contradicting_fields(meters) } else { agreeing_fields(meters) }
       table.add("{fields[rng.below(fields.size)]},")
       if is_wrong and first_wrong_line is none { first_wrong_line = line }
@@ -443,7 +461,7 @@ test "a table is packed just when no field contradicts its station" (seed: u64) 
   }
 
   with_tool(() => {
-    write_file("stations", "station,x,y,z\n1,11,12,13\n2,21,22,23\n")
+    write_file("stations", "station,x,y,z\n1,3670011,3670012,3670013\n2,3670021,3670022,3670023\n")
     write_file("in", table)
     write_file("out", "old")
     packed = run_command("pack in -s stations -o out")
@@ -682,7 +700,7 @@ test "each number that two bases used at once is named, and no other" (seed: u64
 // ## The commands against a plain model
 
 // Two of the bases share a number, as one that was moved does.
-const model_bases = [(1, 10), (1, 20), (2, 30)]
+const model_bases = [(1, 6_378_010), (1, 6_378_020), (2, 6_378_030)]
 
 // A frame on the air: a base's position, or a half of one of its instants.
 data Arrival { base: Int, time: Int, half: Int?, bytes: List<u8> }
@@ -1110,7 +1128,7 @@ fn as_decoded(instant: narrow_model.Instant, rows: [narrow_model.Row]) -> Text {
   origin = "{stamp(instant.time)},{instant.station}"
   rows
     .map(
-      row => "{origin},{row.satellite},{row.signal},0.000,0.000,{row.strength},1.0000,2.0000,3.0000\n"
+      row => "{origin},{row.satellite},{row.signal},0.000,0.000,{row.strength},1.0000,2.0000,6356752.0000\n"
     )
     .join("")
 }
@@ -1136,7 +1154,7 @@ test "plan and pack both follow the plain model of a narrow radio" (seed: u64) w
   options = drawn_options(edit rng)
   header = reports.measurements_header
   with_tool(() => {
-    write_file("stations", "station,x,y,z\n9,1,2,3\n10,1,2,3\n")
+    write_file("stations", "station,x,y,z\n9,1,2,6356752\n10,1,2,6356752\n")
     write_file("in", header + instants.reversed().map(each => as_decoded(each, each.rows)).join(""))
     shown = run_command("plan {as_arguments(options)}")
     packed = run_command("pack {as_arguments(options)} -o out")
@@ -1292,7 +1310,7 @@ test "with nothing lost, the copies change nothing that's printed" (seed: u64) w
   arguments = "{as_arguments(options)} --announce-every {1 + rng.below(5)}ms"
   followed = ["", "--station 9"][rng.below(2)]
   with_tool(() => {
-    write_file("stations", "station,x,y,z\n9,1,2,3\n10,1,2,3\n")
+    write_file("stations", "station,x,y,z\n9,1,2,6356752\n10,1,2,6356752\n")
     write_file(
       "in",
       reports.measurements_header + instants.map(each => as_decoded(each, each.rows)).join(""),

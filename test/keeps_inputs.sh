@@ -1,7 +1,7 @@
 #!/bin/sh
 # However a table and the output are named, pack refuses to save over that table, and only over it.
 
-printf 'station,x,y,z\n7,1,2,3\n' > stations.csv
+printf 'station,x,y,z\n7,1,2,6356752\n' > stations.csv
 printf 'time,station,satellite,signal,range,phase,strength\n2027-01-07T08:00:00Z,7,1,1,5,-6,40\n' > in.csv
 "$PROGRAM" pack in.csv -s stations.csv -o broadcast 2> /dev/null || exit 1
 ln -s table symlink

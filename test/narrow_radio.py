@@ -30,7 +30,7 @@ def sky(second):
 
 measured = [sky(second) for second in range(SECONDS)]
 rows = [f"{stamp(at)},17,{a},{b},0,0,{rng.randrange(256)}" for at in range(SECONDS) for a, b in measured[at]]
-Path("stations.csv").write_text("station,x,y,z\n17,1,2,3\n")
+Path("stations.csv").write_text("station,x,y,z\n17,1,2,6356752\n")
 Path("in.csv").write_text("time,station,satellite,signal,range,phase,strength\n" + "\n".join(rows))
 
 for frame_bytes, room in [(128, 32), (255, 76)]:

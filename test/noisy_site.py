@@ -44,7 +44,7 @@ def sky(second):
 
 
 rows = [f"{stamp(at)},17,{a},{b},{rng.getrandbits(24)},0,45" for at in range(SECONDS) for a, b in sky(at)]
-Path("stations.csv").write_text("station,x,y,z\n17,1,2,3\n")
+Path("stations.csv").write_text("station,x,y,z\n17,1,2,6356752\n")
 Path("in.csv").write_text("time,station,satellite,signal,range,phase,strength\n" + "\n".join(rows))
 
 for max_frames in [8, 255]:
