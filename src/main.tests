@@ -534,6 +534,22 @@ test "a column that reads as the base's is never ignored, and any other is" (see
   })
 }
 
+// ## Positions that aren't on Earth
+
+fn off_earth_on(line: Int) -> CommandResult {
+  refusal(
+    "stations: line {line}: this position isn't 6,300 to 6,400 km from the Earth's center, so give x, y and z in Earth-centered meters"
+  )
+}
+
+test "a latitude, longitude and height aren't broadcast as meters" with scenarios {
+  with_tool(() => {
+    write_file("stations", "station,x,y,z\n17,52.0116,4.3571,45.2\n")
+    expect run_command("pack in -s stations -o out") == off_earth_on(2)
+    expect read_file_bytes("out") is none
+  })
+}
+
 // ## Following one station among others
 
 // Packs a measurement for each of these stations, at each of its seconds after 08:00.
