@@ -122,6 +122,11 @@ fn pack_tables(measurements: cli.FileOrDash, options: Pack) -> (List<Observation
   // This is what round_trip.stet assumes of a run.
   claim before packer.pack(observations, _) { packer.are_unambiguous(observations) }
 
+  // Only these positions are announced.
+  claim before packer.pack(observations, _) {
+    every each in observations { each.site.position.is_on_earth() }
+  }
+
   stations_text = read_text(options.stations.path(), options.stations.text())
   positions = inputs.read_stations(stations_text) catch e {
     fail :refused("{options.stations.text()}: {e}")

@@ -10,6 +10,17 @@ pub type FineMeters = Decimal(4)
 pub type Coordinate = FineMeters where -54_975_581.3888 <= it <= 54_975_581.3887
 pub data Position { x: Coordinate, y: Coordinate, z: Coordinate }
 
+const nearest_to_center: FineMeters = 6_300_000
+const farthest_from_center: FineMeters = 6_400_000
+
+// This isn't a rule of the type, since a saved broadcast may hold any position.
+pub fn Position.is_on_earth(self) -> Bool {
+  distance_squared = squared(@x) + squared(@y) + squared(@z)
+  squared(nearest_to_center) <= distance_squared <= squared(farthest_from_center)
+}
+
+fn squared(length: Coordinate) -> i128 { i128(length.units) * i128(length.units) }
+
 // A station at one position. Its number alone isn't enough, since a crew moves its base along the
 // road without renumbering it, and the next crew may use the same number. So measurements carry a
 // fingerprint of the position too.
@@ -78,4 +89,18 @@ test "a base that's moved by the least amount is another base" {
   here = Site { station: 7, position: Position { x: 1, y: 2, z: 3 } }
   moved = Site { station: 7, position: Position { x: 1, y: 2, z: 3.0001 } }
   expect here.base() != moved.base()
+}
+
+test "the Earth's band includes its edges, and not the least bit more" {
+  (a, b, c, expected): (Coordinate, Coordinate, Coordinate, Bool) = each(
+    (3_780_000, 0, -5_040_000, true),
+    (3_780_000, 0, -5_039_999.9999, false),
+    (0, -3_840_000, 5_120_000, true),
+    (0.0001, -3_840_000, 5_120_000, false),
+    (0, 0, 0, false),
+    (-54_975_581.3888, -54_975_581.3888, -54_975_581.3888, false),
+  )
+
+  (x, y, z) = each((a, b, c), (b, c, a), (c, a, b))
+  expect Position { x, y, z }.is_on_earth() == expected
 }
