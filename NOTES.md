@@ -37,6 +37,7 @@ These hold against accidents, and not against made-up input, since only `pack` w
 - Signals that `-p` doesn't name rank below those that it does, with the lowest number best.
 - A station's position is announced before its first instant, and before the first that's `--announce-every` later.
 - A station has one position in a run of `pack`. For a base that moved, pack each setup and join the files.
+- A stations' row that can't be read as numbers to 4 places is refused for that, before its distance from the Earth's center is judged.
 - Spaces around a `base_x`, `base_y` or `base_z` field are ignored, so one with only spaces is blank. One that isn't a number is refused like one that differs.
 - Tabs, no-break spaces and any other white space count as spaces around a header.
 - `--from` and `--to` take just the times that the measurements' table does, so they refuse a leap second.

@@ -161,6 +161,10 @@ columns are ignored. A value that a frame can't carry exactly is refused, and ne
 | | `strength` | Whole dB-Hz, 0 to 255 |
 | | `base_x`, `base_y`, `base_z` | Optional: the base's position, as `decode` prints it |
 
+Every station, used or not, must be 6,300 to 6,400 km from the Earth's center, or the table is refused
+and the first such line is named. That catches a latitude, longitude and height, but **a wrong position
+within that band isn't caught.**
+
 A `base_x`, `base_y` or `base_z` that isn't blank must be exactly the same number as that coordinate
 of the row's station, or `pack` refuses the table and names the first such line. If the base was
 moved, pack each setup separately. To correct a position on purpose, remove those columns. A header
@@ -180,6 +184,8 @@ Reading the tables and options, saving, and printing are [only tested](#whats-on
 - A table is accepted only if each row's `base_x`, `base_y` and `base_z` pass a check against its
   station's position. That the check compares the numbers correctly is only tested, and so is the
   refusal of a header such as `Base_x`. A column with any other name, such as `base x`, isn't checked.
+- Every position that's announced has passed the check of its distance from the Earth's center. That
+  the check lets just 6,300 to 6,400 km through is only tested.
 - Each instant's frames carry its chosen measurements under its own base and time, with the right
   count and indexes. That base's position has been announced before them.
 - Frames keep to `--frame-bytes`, and an instant's frames, with their copies, to `--max-frames`. An

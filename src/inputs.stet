@@ -6,7 +6,7 @@ import ./packer { Observation }
 import ./station { Coordinate, FineMeters, Position, Site, Station }
 import ./times { Time }
 
-data StationRow { station: Station, x: Coordinate, y: Coordinate, z: Coordinate }
+data StationRow { station: Station, x: FineMeters, y: FineMeters, z: FineMeters }
 StationRow is csv.Csv
 
 data MeasurementRow {
@@ -28,6 +28,7 @@ pub type Problem =
   | no_rows
   | misspelled(BaseColumn)
   | bad_time(line: Int)
+  | off_earth(line: Int)
   | repeated_station(line: Int)
   | unknown_station(line: Int)
   | other_position(line: Int)
@@ -40,6 +41,7 @@ pub Problem is Shown {
       :misspelled(column) =>
         "a header is nearly {column.name}, so spell it just that way, with no capitals or spaces"
       :bad_time(line) => "line {line}: the time must look like 2027-01-07T08:00:00Z, and be a whole millisecond from 1970 on, outside a leap second"
+      :off_earth(line) => "line {line}: this position isn't 6,300 to 6,400 km from the Earth's center, so give x, y and z in Earth-centered meters"
       :repeated_station(line) => "line {line}: this station already has a position"
       :unknown_station(line) => "line {line}: this station isn't in the table of stations"
       :other_position(line) => "line {line}: base_x, base_y or base_z differs from this station's position in the table of stations, so pack each setup separately, or remove those columns if the position is being corrected on purpose"
@@ -50,15 +52,31 @@ pub Problem is Shown {
 }
 
 pub fn read_stations(text: Str) -> Map<Station, Position> {
+  claim if succeeds {
+    every _, position in result { position.is_on_earth() }
+  }
+
   var rows = csv.named_reader(text, ','), positions = Map<Station, Position>()
   while rows.next() {
     row = rows.decode<StationRow>()
+    position = row.position_on_earth() else fail Problem.off_earth(rows.line)
     if positions.has(row.station) { fail Problem.repeated_station(rows.line) }
-    positions[row.station] = Position { x: row.x, y: row.y, z: row.z }
+    positions[row.station] = position
   }
 
   if positions.is_empty() { fail Problem.no_rows }
   positions
+}
+
+// A number that's too large for a frame, as millimeters would be, is far off the Earth too.
+fn StationRow.position_on_earth(self) -> Position? {
+  position = Position {
+    x: try Coordinate.of(@x),
+    y: try Coordinate.of(@y),
+    z: try Coordinate.of(@z),
+  }
+
+  if position.is_on_earth() { position } else { none }
 }
 
 // The rows may be in any order. The result is sorted by time, and then by station.

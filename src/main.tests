@@ -550,6 +550,30 @@ test "a latitude, longitude and height aren't broadcast as meters" with scenario
   })
 }
 
+test "the first row that's off the Earth is named, even if it isn't used" with scenarios {
+  position =
+    each("0,-3840000,5120000.0001", "6299999.9999,0,0", "3922604552.1,298873016.4,5003637231")
+  with_tool(() => {
+    write_file("stations", "station,x,y,z\n17,3780000,0,-5040000\n18,{position}\n19,0,0,0\n")
+    write_file("out", "old")
+    expect run_command("plan in -s stations") == off_earth_on(3)
+    expect run_command("pack in -s stations -o out") == off_earth_on(3)
+    expect read_file("out") == "old"
+  })
+}
+
+test "stations at exactly 6,300 and 6,400 km pass" with scenarios {
+  header = "time,station,satellite,signal,range,phase,strength,Base_xy\n"
+  with_tool(() => {
+    write_file("stations", "station,x,y,z\n17,3780000,0,-5040000\n18,0,-3840000,5120000\n")
+    write_file("in", "{header}{measured_at("08:00:00", 17)},1\n{measured_at("08:00:00", 18)},2\n")
+    expect run_command("plan in -s stations") == CommandResult {
+      stdout: planned(["00.000Z,17,1,1,,,", "00.000Z,18,1,1,,,"]),
+      stderr: "everything fits in 1 frame an instant\n",
+    }
+  })
+}
+
 // ## Following one station among others
 
 // Packs a measurement for each of these stations, at each of its seconds after 08:00.
