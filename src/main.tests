@@ -1046,6 +1046,24 @@ test "too few satellites refuse the table, but only where some must be left out"
   })
 }
 
+fn too_few_at(seconds: Str, left: Str) -> CommandResult {
+  refusal(
+    "station 17 at 2027-01-07T08:00:{seconds}Z: dropping the signals that are crowded out or held would leave only {left}, so raise --frame-bytes or --max-frames, or lower --min-satellites"
+  )
+}
+
+const at_least_four = "in -s stations --frame-bytes 100 --max-frames 1 --min-satellites 4"
+
+test "a crowded-out signal doesn't take an instant below --min-satellites" with scenarios {
+  cells = every_pair([1], [1]) + every_pair([2, 3, 4, 5, 6, 7, 8, 9], [2])
+  with_tool(() => {
+    write_tables(instant_rows("00", 17, cells))
+    write_file("out", "old")
+    expect run_command("pack {at_least_four} -o out") == too_few_at("00.000", "1 satellite")
+    expect read_file("out") == "old"
+  })
+}
+
 test "a hold keeps the satellites of the previous instant, if that was recent" with scenarios {
   options = "{one_small_frame} --min-satellites 3 --hold 2s"
   rows = crowded_sky()
