@@ -201,6 +201,10 @@ pub spec fn Choice.is_sound(self, measurements: [Measurement], settings: Setting
 
 pub spec fn Choice.sent(self) -> List<Measurement> { @parts.flat_map(part => part) }
 
+pub spec fn Choice.sent_satellites(self) -> SpecSet<Satellite> {
+  SpecSet.of(@sent().map(each => each.cell.satellite))
+}
+
 pub spec fn Omitted.covers(self, cell: Cell) -> Bool {
   @crowded_out.has(cell.signal) or @held.has(cell.signal) or @satellites.has(cell.satellite)
 }
@@ -216,6 +220,18 @@ spec fn Choice.must_omit_satellites(self, measurements: [Measurement], settings:
           and is_best(each.cell.signal, measurements, settings.priority)
       }
     }
+}
+
+// Whether it sends as many satellites as were asked for, or all that were measured.
+pub spec fn Choice.has_enough_satellites(
+  self,
+  measurements: [Measurement],
+  settings: Settings,
+) -> Bool {
+  opaque
+  if settings.min_satellites is some(fewest) and @sent_satellites().size() < fewest {
+    every each in measurements { @sent_satellites().has(each.cell.satellite) }
+  }
 }
 
 // Whether the best signal doesn't fit, either whole or for as few satellites as are allowed.

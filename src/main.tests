@@ -1173,6 +1173,19 @@ fn drawn_options(edit rng: random.Rng) -> narrow_model.Options {
   }
 }
 
+// It keeps one instant even if that's refused, since a table can't be empty.
+fn without_refused(
+  instants: [narrow_model.Instant],
+  options: narrow_model.Options,
+) -> List<narrow_model.Instant> {
+  _ = narrow_model.outcomes(instants, options) catch refused {
+    others = instants.filter(each => each.time != refused.time or each.station != refused.station)
+    return if others.is_empty() { instants } else { without_refused(others, options) }
+  }
+
+  instants
+}
+
 fn as_arguments(options: narrow_model.Options) -> Text {
   var words = "in -s stations --frame-bytes {options.frame_bytes} --max-frames {options.max_frames}"
   for signal in options.priority { words.add(" -p {signal}") }
@@ -1208,8 +1221,11 @@ fn part_indexes(broadcast: [u8]) -> List<Int> {
 
 test "plan and pack both follow the plain model of a narrow radio" (seed: u64) with scenarios {
   var rng = random.new(seed)
-  instants = drawn_instants(edit rng)
+  var instants = drawn_instants(edit rng)
   options = drawn_options(edit rng)
+
+  // One instant can refuse a table, so most tables would otherwise try nothing else.
+  if rng.below(2) == 0 { instants = without_refused(instants, options) }
   header = reports.measurements_header
   with_tool(() => {
     write_file("stations", "station,x,y,z\n9,1,2,6356752\n10,1,2,6356752\n")
@@ -1219,6 +1235,10 @@ test "plan and pack both follow the plain model of a narrow radio" (seed: u64) w
     expected = narrow_model.outcomes(instants, options) catch refused {
       expect shown == packed and shown.exit_code == 2
       expect shown.stderr.starts_with("paver: station {refused.station} at {stamp(refused.time)}: ")
+      if options.min_satellites is not none {
+        expect shown.stderr.contains(" only {refused.satellites_left} satellite")
+      }
+
       return
     }
 

@@ -23,7 +23,7 @@ pub data Outcome {
   dropped_satellites: List<Int>,
 }
 
-pub data Refused { time: Int, station: Int }
+pub data Refused { time: Int, station: Int, satellites_left: Int }
 
 pub fn outcomes(instants: [Instant], options: Options) -> List<Outcome> fails Refused {
   var done = List<Outcome>()
@@ -67,10 +67,17 @@ fn outcome(instant: Instant, recent: [Outcome], options: Options) -> Outcome fai
     if frames(sent, options) <= options.max_frames { break }
     sent.retain(row => row != worst)
     dropped_satellites.push(worst.satellite)
-    is_allowed = options.min_satellites is some(fewest) and sent.size >= fewest
-    if not is_allowed {
-      fail Refused { time: instant.time, station: instant.station }
-    }
+  }
+
+  left = Set.of(sent.map(row => row.satellite)).size
+  is_refused = if options.min_satellites is some(fewest) {
+    left < fewest and left < Set.of(instant.rows.map(row => row.satellite)).size
+  } else {
+    not dropped_satellites.is_empty()
+  }
+
+  if is_refused {
+    fail Refused { time: instant.time, station: instant.station, satellites_left: left }
   }
 
   Outcome { instant, sent, crowded_out, held, dropped_satellites }

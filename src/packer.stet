@@ -64,6 +64,13 @@ pub fn pack(observations: [Observation], settings: Settings) -> Broadcast fails 
 
   claim if succeeds { keeps_holds(result.packings, observations, settings) }
 
+  // However satellites come to be lost, no instant goes out with too few.
+  claim if succeeds {
+    every at, each in observations {
+      result.packings[at].chosen().has_enough_satellites(each.measurements.items, settings)
+    }
+  }
+
   // It only refuses an observation of which too little can be sent.
   claim if fails refused {
     any each in observations {
