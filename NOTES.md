@@ -14,11 +14,12 @@
 8. `pack` never sends a measurement under a position that its own row contradicts.
 9. With `--station`, adding or removing other stations' intact frames changes no row of `decode` or `instants`, nor of `gaps` when both `--from` and `--to` are given. Rule 7 comes first: a cut frame counts as good if a neighbor's frame beside it supplies just the bytes that it lost.
 10. Once a signal is crowded out, its station doesn't send it again until `--hold` has passed, except as an instant's best signal.
-11. A satellite is left out only when the best signal alone doesn't fit, and no more of them than must be.
+11. A satellite that has its instant's best signal is left out only when that signal alone doesn't fit, and no more of them than must be.
 12. `plan` tells exactly what `pack` sends, given the same tables and options.
 13. A copy is byte for byte the frame that it repeats.
 14. With nothing lost, `decode`, `instants` and `gaps` print the same for a table packed with `--send-twice` as for one packed without it. So nothing is left out or refused to make room for a copy.
 15. `gaps` gives no all-clear when two bases that it follows used one number at the same instant.
+16. With `--min-satellites N`, every instant sent has at least N satellites, or all that were measured.
 
 These hold against accidents, and not against made-up input, since only `pack` writes frames.
 
@@ -29,7 +30,7 @@ These hold against accidents, and not against made-up input, since only `pack` w
 - An announcement doesn't count toward `--max-frames`.
 - If `--max-frames` cuts any instant's copies short, `pack` ends its summary with a line that says so, and still exits with 0. `plan` shows it only in its `frames` column.
 - `pack` doesn't regroup measurements to save a signal. Frames are filled in order of satellite and then signal, and "doesn't fit" means in that order.
-- An instant whose best signal doesn't fit refuses the whole input, unless `--min-satellites` is given and that many fit. Then its other signals all count as crowded out, and a satellite that has only those isn't listed in `dropped_satellites`.
+- An instant whose best signal doesn't fit refuses the whole input, unless `--min-satellites` is given and that many fit. Then its other signals all count as crowded out.
 - Any signal but an instant's best is dropped from all of its satellites at once. Without `--hold`, each instant is judged afresh.
 - A signal that's crowded out while it's waiting starts its wait again. Waits don't carry over from one run of `pack` to the next.
 - `--hold 0s` is refused, as `--announce-every 0s` is.

@@ -56,8 +56,9 @@ radio can't carry that many, tune these options, and then give `pack` the same o
    *crowded out*, and listed in `dropped_signals`.
 2. **`--min-satellites N` keeps one crowded instant from refusing the table.** If even its best signal
    doesn't fit, that's sent alone, for as many satellites as fit: the strongest first, and then the
-   lowest numbers. The rest are listed in `dropped_satellites`. If fewer than N fit, the table is
-   still refused. An instant whose best signal fits is never refused, however few satellites it has.
+   lowest numbers. The rest are listed in `dropped_satellites`. The table is refused if an instant
+   would lose any satellite altogether, even through crowded-out or held signals, and be left with
+   fewer than N. An instant that loses no satellite is never refused for having few.
 3. **`--hold TIME` keeps signals from coming and going,** since the paver must lock on afresh at each
    return. A signal stays out until TIME has passed since its station last crowded it out, and so do
    those below it in any instant that has it. Those that would have fitted are *held*, and listed in
@@ -198,11 +199,12 @@ Reading the tables and options, saving, and printing are [only tested](#whats-on
 - A signal other than the best is crowded out just when it doesn't fit along with the better ones.
 - A satellite that has the instant's best signal is left out only when that signal alone doesn't fit.
   Then the highest-ranked are kept: as many as fit, and at least `--min-satellites`.
-  **A satellite without the best signal isn't protected.** It's lost if all its signals are crowded
-  out or held, and isn't listed in `dropped_satellites`. So an instant can go out with fewer than
-  `--min-satellites`.
-- An instant is refused as too large only if its best signal doesn't fit, either whole or for as few
-  satellites as `--min-satellites` allows.
+  A satellite without the best signal is lost if all its signals are crowded out or held, and isn't
+  listed in `dropped_satellites`.
+- With `--min-satellites N`, every instant that's sent has at least N satellites, or all that were
+  measured.
+- An instant is refused only if it would break that rule, or if its best signal doesn't fit, either
+  whole or for as few satellites as `--min-satellites` allows.
 - Just the signals that `--hold` calls for are held. Once a signal is crowded out, its station doesn't
   send it again in that run of `pack` until the hold has passed, except as an instant's best signal.
 - `plan` takes each instant's frames, copies and losses from a real packing of the table.
@@ -262,7 +264,7 @@ Reading the tables and options, saving, and printing are [only tested](#whats-on
   summaries and the other exit codes. The three tables are compared with a plain model's, for three
   bases on a link that loses, repeats and delays frames.
 - `plan`'s printed rows, the order of its lists, its exit code, and that a refusal names the first
-  instant that's too large. Its table and what `pack` sends are compared with a plain model's on
+  instant that's refused. Its table and what `pack` sends are compared with a plain model's on
   drawn tables, and with each other on an hour's.
 - That `--send-twice` changes no bytes but the copies, and that with nothing lost, `decode`, `instants`
   and `gaps` print the same with it as without. Both are checked on an hour's table, and the second

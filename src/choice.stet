@@ -18,13 +18,26 @@ pub fn Omitted.is_empty(self) -> Bool {
 
 pub data Choice { parts: List<List<Measurement>>, omitted: Omitted }
 
+// Returns how many satellites are left, if any is lost altogether and that leaves too few.
+pub fn Choice.too_few_left(self, measurements: [Measurement], settings: Settings) -> Int? {
+  claim (result is none) == @has_enough_satellites(measurements, settings)
+  claim if result is some(count) { count == @sent_satellites().size() }
+
+  fewest = try settings.min_satellites
+  left = Set.of(@parts.flat_map(part => part).map(each => each.cell.satellite))
+  proof pigeonhole(left.keys(), each => each, @sent_satellites().keys())
+  proof pigeonhole(@sent_satellites().keys(), each => each, left.keys())
+  if left.size >= fewest or measurements.all(each => left.has(each.cell.satellite)) { return none }
+  left.size
+}
+
 // What --hold carries over from the station's earlier instants.
 pub data Recent {
   waiting: List<Signal> = [],
   satellites: List<Satellite> = [],  // Those that the previous instant sent anything for.
 }
 
-// Returns none if the instant has to be refused.
+// Returns none if even the best signal doesn't fit, for as few satellites as the settings allow.
 pub fn choose(measurements: [Measurement], settings: Settings, recent: Recent) -> Choice? {
   proved require are_in_order(measurements)
   claim if result is some(chosen) {

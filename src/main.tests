@@ -1064,6 +1064,25 @@ test "a crowded-out signal doesn't take an instant below --min-satellites" with 
   })
 }
 
+test "a held signal doesn't either, but an instant that loses no satellite may have few"
+    with scenarios {
+  with_tool(() => {
+    write_tables(
+      instant_rows("00", 17, every_pair([1, 2, 3, 4], [1]) + every_pair([5, 6], [2]))
+        + instant_rows("01", 17, every_pair([1, 2, 3], [1]) + every_pair([5], [2]))
+        + instant_rows("05", 17, every_pair([1, 2, 3], [1, 2]))
+    )
+
+    expect run_command("plan {at_least_four}") == CommandResult {
+      exit_code: 1,
+      stdout: planned(["00.000Z,17,1,2,2,,", "01.000Z,17,1,1,,,", "05.000Z,17,1,2,2,,"]),
+      stderr: "dropped signal 2 from 2 of 3 instants\neverything fits in 2 frames an instant\n",
+    }
+
+    expect run_command("plan {at_least_four} --hold 2s") == too_few_at("01.000", "3 satellites")
+  })
+}
+
 test "a hold keeps the satellites of the previous instant, if that was recent" with scenarios {
   options = "{one_small_frame} --min-satellites 3 --hold 2s"
   rows = crowded_sky()

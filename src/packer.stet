@@ -32,8 +32,12 @@ pub spec fn are_unambiguous(observations: [Observation]) -> Bool {
   }
 }
 
-// Even the observation's best signal doesn't fit, for as few satellites as the settings allow.
-pub data TooLarge { site: Site, time: Time }
+// An observation of which too little can be sent.
+pub data Refused { site: Site, time: Time, reason: Reason }
+
+pub type Reason =
+  | too_large  // Even its best signal doesn't fit, for as few satellites as the settings allow.
+  | too_few_satellites(left: Int)  // The others only have signals that are crowded out or held.
 
 pub data Broadcast {
   bytes: List<u8> = [],
@@ -55,7 +59,7 @@ pub data Packing {
 } where parts.size == batch.frame_count and 0 <= copy_count <= parts.size
 
 // The observations are sent in the order given, which should be that of their times.
-pub fn pack(observations: [Observation], settings: Settings) -> Broadcast fails TooLarge {
+pub fn pack(observations: [Observation], settings: Settings) -> Broadcast fails Refused {
   claim if succeeds {
     are_packings_of(result.packings, observations, settings)
       and frame.holds_all(result.bytes, messages_of(result.packings))
@@ -73,9 +77,11 @@ pub fn pack(observations: [Observation], settings: Settings) -> Broadcast fails 
 
   // It only refuses an observation of which too little can be sent.
   claim if fails refused {
-    any each in observations {
-      refused == TooLarge { site: each.site, time: each.time }
-        and choice.is_too_large(each.measurements.items, settings)
+    any at, each in observations {
+      refused.site == each.site and refused.time == each.time and match refused.reason {
+        :too_large => choice.is_too_large(each.measurements.items, settings)
+        :too_few_satellites(left) => leaves_too_few(left, observations[..at], each, settings)
+      }
     }
   }
 
@@ -89,8 +95,12 @@ pub fn pack(observations: [Observation], settings: Settings) -> Broadcast fails 
     invariant every known, _ in announced_at { announces(broadcast.packings, known) }
 
     recent = history.recent(site.station, time)
-    Choice { parts, omitted } = choice.choose(measurements.items, settings, recent)
-      else fail TooLarge { site, time }
+    chosen = choice.choose(measurements.items, settings, recent)
+      else fail Refused { site, time, reason: :too_large }
+    if chosen.too_few_left(measurements.items, settings) is some(left) {
+      prove leaves_too_few(left, observations[..at], observations[at], settings)
+      fail Refused { site, time, reason: :too_few_satellites(left) }
+    }
 
     var announcement: Announcement? = none
     if is_announcement_due(announced_at.get(site), time, settings.announce_every) {
@@ -98,11 +108,12 @@ pub fn pack(observations: [Observation], settings: Settings) -> Broadcast fails 
       announced_at[site] = time
     }
 
+    Choice { parts, omitted } = take chosen
     instant = Instant { base: site.base(), time }
     batch = Batch { instant, tag: tag_of(parts), frame_count: parts.size }
     copy_count = copies_for(batch.frame_count, settings)
     packing = Packing { announcement, batch, parts, copy_count, omitted }
-    prove packing.heeds(broadcast.packings, observations[at], settings)
+    prove heeds(packing.chosen(), broadcast.packings, observations[at], settings)
     history.record(packing)
     broadcast.send(packing, settings.radio)
   }
@@ -156,12 +167,12 @@ pub spec fn keeps_holds(
   settings: Settings,
 ) -> Bool {
   packings.size == observations.size and every at, observation in observations {
-    packings[at].heeds(packings[..at], observation, settings)
+    heeds(packings[at].chosen(), packings[..at], observation, settings)
   }
 }
 
-spec fn Packing.heeds(
-  self,
+spec fn heeds(
+  chosen: Choice,
   earlier: [Packing],
   observation: Observation,
   settings: Settings,
@@ -170,7 +181,28 @@ spec fn Packing.heeds(
   Observation { site, time, measurements } = observation
   any recent: choice.Recent {
     holds.recalls(recent, holds.sent_by(site.station, earlier), time, settings.hold)
-      and @chosen().heeds(recent, measurements.items, settings)
+      and chosen.heeds(recent, measurements.items, settings)
+  }
+}
+
+// Whether packing the observation after the earlier ones leaves it this many satellites, and that's
+// too few.
+spec fn leaves_too_few(
+  left: Int,
+  earlier: [Observation],
+  observation: Observation,
+  settings: Settings,
+) -> Bool {
+  opaque
+  any packings: List<Packing> {
+    are_packings_of(packings, earlier, settings)
+      and keeps_holds(packings, earlier, settings)
+      and any chosen: Choice {
+        chosen.is_sound(observation.measurements.items, settings)
+          and heeds(chosen, packings, observation, settings)
+          and chosen.sent_satellites().size() == left
+          and not chosen.has_enough_satellites(observation.measurements.items, settings)
+      }
   }
 }
 

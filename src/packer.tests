@@ -45,8 +45,9 @@ test "dropped signals are counted by instant" {
 }
 
 test "an instant that can't fit is named" {
-  expect pack([observed(site_at(1, 10), 5, sky(3, 1))], settings_for(50, 2)) fails TooLarge {
+  expect pack([observed(site_at(1, 10), 5, sky(3, 1))], settings_for(50, 2)) fails Refused {
     time: 5,
+    reason: :too_large,
     ..,
   }
 }
