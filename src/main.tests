@@ -1349,6 +1349,34 @@ test "plan counts the copies in its frames, and nowhere else" with scenarios {
   })
 }
 
+test "plan doesn't say that everything fits when the copies don't" with scenarios {
+  with_tool(() => {
+    shown = run_command("plan in -s stations --send-twice --frame-bytes 100 --max-frames 2")
+    expect shown.exit_code == 1
+    expect shown.stderr.lines() == [
+      "--max-frames left no room to copy every frame in 6 of 6 instants",
+      "everything fits in 2 frames an instant, or 4 sent twice",
+    ]
+  })
+}
+
+test "one missing copy is enough for plan to exit with 1" with scenarios {
+  with_tool(() => {
+    write_tables(
+      instant_rows("00", 17, every_pair([3, 7], [1, 2]))
+        + instant_rows("01", 17, every_pair([3, 7], [1]))
+    )
+
+    expect run_command("plan in -s stations --frame-bytes 72 --max-frames 3 --send-twice")
+      == CommandResult {
+        exit_code: 1,
+        stdout: planned(["00.000Z,17,3,2,,,", "01.000Z,17,2,1,,,"]),
+        stderr: "--max-frames left no room to copy every frame in 1 of 2 instants\n"
+          + "everything fits in 2 frames an instant, or 4 sent twice\n",
+      }
+  })
+}
+
 test "pack says how many instants had no room for all their copies" with scenarios {
   (max_frames, summary) = each(
     (2, "11 frames, 559 bytes\ndropped signal 2 from 1 of 4 instants\n"),
