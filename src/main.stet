@@ -109,6 +109,13 @@ fn show_plan(measurements: cli.FileOrDash, options: Pack) -> u8 fails Failure {
     last packer.pack(packed, _) returned sent and listed == packed and shown == sent.instants
   }
 
+  // It exits with 0 only if everything that was asked for is sent.
+  claim if succeeds and result == 0 {
+    last packer.pack(packed, _) returned sent and every at, each in packed {
+      sent.packings[at].sends_all(each.measurements.items, options.send_twice)
+    }
+  }
+
   (observations, broadcast) = pack_tables(measurements, options)
   needed =
     observations.map(each => plan.frames_needed(each.measurements.items, options.frame_bytes))

@@ -1262,21 +1262,20 @@ test "plan and pack both follow the plain model of a narrow radio" (seed: u64) w
     }
 
     expect shown.stdout == plan_header + expected.map(each => as_planned(each, options)).join("")
-    expect shown.exit_code
-      == if expected.all(each => each.sent == each.instant.rows) { 0 } else { 1 }
     expect packed.exit_code == 0
     on_air = expected.map(each => narrow_model.on_air(each.sent, options))
     expect part_indexes(read_file_bytes("out") else panic("pack succeeded"))
       == on_air.flat_map(each => each)
 
-    var drops = copy packed.stderr.lines()[1..]
+    losses = packed.stderr.lines()[1..]
     cut_short = on_air.count(indexes => indexes.size < 2 * Set.of(indexes).size)
-    if options.send_twice and cut_short > 0 {
-      expect drops.pop() is some(line) and line.contains("to copy every frame in {cut_short} of ")
-    }
-
-    expect shown.stderr.lines().size == drops.size + 1
-      and shown.stderr.lines()[..drops.size] == drops
+    lacks_copies = options.send_twice and cut_short > 0
+    expect lacks_copies
+      == (losses.last() is some(line) and line.contains("to copy every frame in {cut_short} of "))
+    expect shown.exit_code
+      == if lacks_copies or expected.any(each => each.sent != each.instant.rows) { 1 } else { 0 }
+    expect shown.stderr.lines().size == losses.size + 1
+      and shown.stderr.lines()[..losses.size] == losses
     expect run_command("decode out").stdout
       == header + expected.map(each => as_decoded(each.instant, each.sent)).join("")
   })

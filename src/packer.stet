@@ -154,6 +154,13 @@ spec fn Packing.has_due_copies(self, settings: Settings) -> Bool {
     }
 }
 
+// Whether every measurement goes on the air, and every frame twice if that's asked for.
+pub spec fn Packing.sends_all(self, measurements: [Measurement], twice: Bool) -> Bool {
+  originals = part_messages(@batch, @parts)
+  (every each in measurements { @chosen().sent().has(each) })
+    and if twice { @instant_messages() == originals + originals }
+}
+
 pub spec fn Packing.chosen(self) -> Choice { Choice { parts: @parts, omitted: @omitted } }
 
 pub fn Packing.summary(self) -> Summary {
