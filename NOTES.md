@@ -1,8 +1,5 @@
 # Notes
 
-## Open questions about the spec
-- **May `--send-twice` take an instant over `--max-frames`?** Its ticket copies every frame and drops nothing more, but rule 4 forbids more frames than the radio allows, and the ticket doesn't lift it. They clash when an instant takes over half of `--max-frames`. For now rule 4 wins: the copies stop at the limit, so frames A, B and C under `--max-frames 4` go out as A, B, C, A. If the radio does have room for them all, rule 4 and `copies_for` in src/packer.stet are what to change.
-
 ## Rules that must always hold
 1. Every decoded value belongs to exactly the satellite and signal that were encoded.
 2. An instant is released only when all its frames have arrived, and only once.
@@ -20,6 +17,7 @@
 14. With nothing lost, `decode`, `instants` and `gaps` print the same for a table packed with `--send-twice` as for one packed without it. So nothing is left out or refused to make room for a copy.
 15. `gaps` gives no all-clear when two bases that it follows used one number at the same instant.
 16. With `--min-satellites N`, every instant sent has at least N satellites, or all that were measured.
+17. `plan` exits with 0 only if everything asked for is sent, copies included.
 
 These hold against accidents, and not against made-up input, since only `pack` writes frames.
 
@@ -28,7 +26,6 @@ These hold against accidents, and not against made-up input, since only `pack` w
 - Any base counts, unless `--station` names one.
 - Two bases that used one number at once are reported wherever that is in the recording, even outside `--from` and `--to`. "First" means the earliest time, and not the first to arrive. An announcement alone isn't an instant, so it doesn't count.
 - An announcement doesn't count toward `--max-frames`.
-- If `--max-frames` cuts any instant's copies short, `pack` ends its summary with a line that says so, and still exits with 0. `plan` shows it only in its `frames` column.
 - `pack` doesn't regroup measurements to save a signal. Frames are filled in order of satellite and then signal, and "doesn't fit" means in that order.
 - An instant whose best signal doesn't fit refuses the whole input, unless `--min-satellites` is given and that many fit. Then its other signals all count as crowded out.
 - Any signal but an instant's best is dropped from all of its satellites at once. Without `--hold`, each instant is judged afresh.

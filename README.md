@@ -103,9 +103,12 @@ Sent twice, it costs nothing:
 
     --max-frames left no room to copy every frame in 6 of 6 instants
 
-`plan` takes the option too, and counts the copies in `frames` alone. So to send everything twice, the
-radio needs double the frames in `plan`'s last line. The `frames_heard` and `frames_sent` of
-`instants` count a frame once, however often it comes.
+`plan` takes the option too, and counts the copies in `frames` but not in `frames_needed`. If any are
+cut short, it prints the same warning and exits with 1. Its last line says what the radio needs:
+
+    everything fits in 2 frames an instant, or 4 sent twice
+
+The `frames_heard` and `frames_sent` of `instants` count a frame once, however often it comes.
 
 ## Commands
 
@@ -143,9 +146,9 @@ Their tables still count both bases. With `--station`, only that station is chec
 never share a time pass as one that moved.**
 
 The exit code is also 1 if `gaps` finds a gap, or damage at an end of the recording whose time wasn't
-given. It's also 1 if `decode` or `instants` finds damage, a withheld instant or no instants, and if
-`plan` finds that anything is left out, though `pack` then exits with 0. It's 2 for a bad input or
-option, and 3 if the output can't be written.
+given. So it is if `decode` or `instants` finds damage, a withheld instant or no instants, and if
+`plan` finds that anything is left out, even a copy, though `pack` then exits with 0. It's 2 for a bad
+input or option, and 3 if the output can't be written.
 
 ## Input tables
 
@@ -207,7 +210,8 @@ Reading the tables and options, saving, and printing are [only tested](#whats-on
   whole or for as few satellites as `--min-satellites` allows.
 - Just the signals that `--hold` calls for are held. Once a signal is crowded out, its station doesn't
   send it again in that run of `pack` until the hold has passed, except as an instant's best signal.
-- `plan` takes each instant's frames, copies and losses from a real packing of the table.
+- `plan` takes each instant's frames, copies and losses from a real packing of the table. It exits
+  with 0 only if that sends every measurement, and with `--send-twice`, each instant's frames twice.
 - `frames_needed` is worked out as the least `--max-frames` that would carry the whole instant once.
   If even 255 wouldn't, it's proved to be over 255, and its exact value is only tested.
 
@@ -263,9 +267,9 @@ Reading the tables and options, saving, and printing are [only tested](#whats-on
 - Printing the tables, which includes passing each release to the code that prints it, and the
   summaries and the other exit codes. The three tables are compared with a plain model's, for three
   bases on a link that loses, repeats and delays frames.
-- `plan`'s printed rows, the order of its lists, its exit code, and that a refusal names the first
-  instant that's refused. Its table and what `pack` sends are compared with a plain model's on
-  drawn tables, and with each other on an hour's.
+- `plan`'s printed rows, the order of its lists, that it does exit with 0 when everything is sent, and
+  that the message names the first instant that's refused. Its table and what `pack` sends are
+  compared with a plain model's on drawn tables, and with each other on an hour's.
 - That `--send-twice` changes no bytes but the copies, and that with nothing lost, `decode`, `instants`
   and `gaps` print the same with it as without. Both are checked on an hour's table, and the second
   on drawn tables too.

@@ -1329,21 +1329,23 @@ test "pack's summary counts the copies, and the reading commands don't" with sce
   })
 }
 
-test "plan counts the copies in its frames, and nowhere else" with scenarios {
+test "plan counts the copies in frames, and not in frames_needed" with scenarios {
   with_tool(() => {
     write_tables(noisy_site())
     expect run_command("plan {small_frames} --send-twice") == CommandResult {
       stdout: planned([
         "00.000Z,17,4,2,,,", "00.000Z,18,2,1,,,", "01.000Z,17,2,1,,,", "02.000Z,17,6,3,,,",
       ]),
-      stderr: "everything fits in 3 frames an instant\n",
+      stderr: "everything fits in 3 frames an instant, or 6 sent twice\n",
     }
 
     expect run_command("plan {small_frames} --send-twice --max-frames 3") == CommandResult {
+      exit_code: 1,
       stdout: planned([
         "00.000Z,17,3,2,,,", "00.000Z,18,2,1,,,", "01.000Z,17,2,1,,,", "02.000Z,17,3,3,,,",
       ]),
-      stderr: "everything fits in 3 frames an instant\n",
+      stderr: "--max-frames left no room to copy every frame in 2 of 4 instants\n"
+        + "everything fits in 3 frames an instant, or 6 sent twice\n",
     }
   })
 }
@@ -1405,7 +1407,8 @@ test "what's left after drops and holds is sent twice" with scenarios {
       == CommandResult {
         exit_code: 1,
         stdout: planned(["00.000Z,17,2,3,2,,", "01.000Z,17,2,1,,2,", "02.000Z,17,2,1,,,"]),
-        stderr: "dropped signal 2 from 2 of 3 instants\neverything fits in 3 frames an instant\n",
+        stderr: "dropped signal 2 from 2 of 3 instants\n"
+          + "everything fits in 3 frames an instant, or 6 sent twice\n",
       }
   })
 }

@@ -49,6 +49,14 @@ pub data Broadcast {
 // What the user is told of one instant. Its frames don't include an announcement or the copies.
 pub data Summary { frame_count: FrameCount, copy_count: Int, omitted: Omitted }
 
+pub fn Summary.loses_nothing(self, send_twice: Bool) -> Bool {
+  @omitted.is_empty() and not @lacks_copies(send_twice)
+}
+
+pub fn Summary.lacks_copies(self, send_twice: Bool) -> Bool {
+  send_twice and @copy_count < @frame_count
+}
+
 // How one observation is sent.
 pub data Packing {
   announcement: Announcement?,
@@ -72,6 +80,15 @@ pub fn pack(observations: [Observation], settings: Settings) -> Broadcast fails 
   claim if succeeds {
     every at, each in observations {
       result.packings[at].chosen().has_enough_satellites(each.measurements.items, settings)
+    }
+  }
+
+  // An instant's summary hides no loss.
+  claim if succeeds {
+    every at, shown in result.instants {
+      if shown.loses_nothing(settings.send_twice) {
+        result.packings[at].sends_all(observations[at].measurements.items, settings.send_twice)
+      }
     }
   }
 
@@ -156,6 +173,7 @@ spec fn Packing.has_due_copies(self, settings: Settings) -> Bool {
 
 // Whether every measurement goes on the air, and every frame twice if that's asked for.
 pub spec fn Packing.sends_all(self, measurements: [Measurement], twice: Bool) -> Bool {
+  opaque
   originals = part_messages(@batch, @parts)
   (every each in measurements { @chosen().sent().has(each) })
     and if twice { @instant_messages() == originals + originals }

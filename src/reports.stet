@@ -63,20 +63,11 @@ type Seconds = Decimal(3)
 
 fn seconds(span: Span) -> Seconds { Seconds.units(span.to - span.from) }
 
-pub fn pack_summary(broadcast: Broadcast) -> Text {
+pub fn pack_summary(broadcast: Broadcast, send_twice: Bool) -> Text {
   instants = broadcast.instants.size.with_noun("instant", "instants")
   frames = broadcast.frame_count.with_commas()
   total = "packed {instants} into {frames} frames, {broadcast.bytes.size.with_commas()} bytes"
-  ([total] + drop_lines(broadcast.instants)).join("\n")
-}
-
-// For a broadcast that was to be sent twice. It's none if every frame was.
-pub fn copies_warning(sent: [Summary]) -> Text? {
-  cut_short = sent.count(each => each.copy_count < each.frame_count)
-  if cut_short == 0 { return none }
-
-  instants = sent.size.with_noun("instant", "instants")
-  "--max-frames left no room to copy every frame in {cut_short.with_commas()} of {instants}"
+  ([total] + loss_lines(broadcast.instants, send_twice)).join("\n")
 }
 
 pub fn plan_table(observations: [Observation], sent: [Summary], frames_needed: [Int]) -> Text {
@@ -94,13 +85,14 @@ pub fn plan_table(observations: [Observation], sent: [Summary], frames_needed: [
 
 fn spaced<T: Shown>(numbers: [T]) -> Text { numbers.map(each => "{each}").join(" ") }
 
-pub fn plan_summary(sent: [Summary], frames_needed: [Int]) -> Text {
+pub fn plan_summary(sent: [Summary], frames_needed: [Int], send_twice: Bool) -> Text {
   most = frames_needed.max() else panic("a table with no rows is refused")
-  advice = "everything fits in {most.with_noun("frame", "frames")} an instant"
-  (drop_lines(sent) + [advice]).join("\n")
+  var advice = "everything fits in {most.with_noun("frame", "frames")} an instant"
+  if send_twice { advice.add(", or {(2 * most).with_commas()} sent twice") }
+  (loss_lines(sent, send_twice) + [advice]).join("\n")
 }
 
-fn drop_lines(sent: [Summary]) -> List<Text> {
+fn loss_lines(sent: [Summary], send_twice: Bool) -> List<Text> {
   var drops = Map<Signal, Int>()
   for Summary { omitted, .. } in sent {
     for signal in omitted.crowded_out { drops.increment(signal) }
@@ -115,6 +107,13 @@ fn drop_lines(sent: [Summary]) -> List<Text> {
   thinned = sent.count(each => not each.omitted.satellites.is_empty())
   if thinned > 0 {
     lines.push("dropped satellites from {thinned.with_commas()} of {instants}")
+  }
+
+  cut_short = sent.count(each => each.lacks_copies(send_twice))
+  if cut_short > 0 {
+    lines.push(
+      "--max-frames left no room to copy every frame in {cut_short.with_commas()} of {instants}"
+    )
   }
 
   lines
