@@ -273,6 +273,7 @@ Reading the tables and options, saving, and printing are [only tested](#whats-on
 - That `--send-twice` changes no bytes but the copies, and that with nothing lost, `decode`, `instants`
   and `gaps` print the same with it as without. Both are checked on an hour's table, and the second
   on drawn tables too.
+- The lines about two bases with one number, and their order. They're checked on drawn recordings.
 - That with `--station`, other stations' intact frames change no row, nor the order of rows. NOTES.md
   has the one exception, for a frame that was cut.
 - The counts of frames heard, of a gap's causes and of dropped signals and satellites, how often a

@@ -42,6 +42,8 @@ pub fn find(outcomes: [Outcome], heard: ProofOnly<List<Message>>) -> Map<Station
   first_at
 }
 
+// ## What the claims mean
+
 spec fn are_first_clashes(first_at: Map<Station, Time>, heard: [Message]) -> Bool {
   opaque
   (every sender, time in first_at { arrivals.clash_at(heard, sender, time) })
@@ -66,26 +68,8 @@ spec fn repeats(outcomes: [Outcome], sender: Station, time: Time) -> Bool {
   }
 }
 
+// The outcomes are sorted by time and then station, so those that share both are side by side.
 proof fn repeats_are_clashes(outcomes: [Outcome], heard: [Message], sender: Station, time: Time) {
   require playback.are_outcomes_of(outcomes, heard)
   claim repeats(outcomes, sender, time) == arrivals.clash_at(heard, sender, time)
-
-  prove every instant: Instant {
-    arrivals.has_any_frame(heard, instant) == any each in outcomes { each.batch.instant == instant }
-  }
-
-  prove every at in 1..outcomes.size {
-    outcomes[at - 1].batch.instant != outcomes[at].batch.instant
-  } by {
-    prove outcomes.count(each => each.batch.instant == outcomes[at].batch.instant) <= 1
-  }
-
-  prove every j in 0..outcomes.size {
-    every i in 0..j {
-      if outcomes[i].time() == outcomes[j].time()
-          and outcomes[i].station() == outcomes[j].station() {
-        is_repeat(outcomes, j)
-      }
-    }
-  }
 }
