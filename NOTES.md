@@ -3,21 +3,15 @@
 ## Rules that must always hold
 1. Every decoded value belongs to exactly the satellite and signal that were encoded.
 2. An instant is released only when all its frames have arrived, and only once.
-3. Measurements are never paired with the announced position of a different base station.
+3. Measurements are never paired with the announced position of a different base station, and `pack` never sends one under a position that its own row contradicts.
 4. No frame is larger, and no instant takes more frames, than the radio allows. Copies count as frames.
-5. A signal is dropped only when the instant doesn't fit or the signal is held, and never while a lower-priority one is sent.
-6. Any time at which the paver lacked a complete, fresh set is shown as a gap, and no other time is, going by the times of arrival that README.md defines. Where damage at an end of the recording hides the time, `gaps` says so and gives no all-clear.
-7. A damaged frame is reported and never used, and doesn't cost the good frames around it.
-8. `pack` never sends a measurement under a position that its own row contradicts.
-9. With `--station`, adding or removing other stations' intact frames changes no row of `decode` or `instants`, nor of `gaps` when both `--from` and `--to` are given. Rule 7 comes first: a cut frame counts as good if a neighbor's frame beside it supplies just the bytes that it lost.
-10. Once a signal is crowded out, its station doesn't send it again until `--hold` has passed, except as an instant's best signal.
-11. A satellite that has its instant's best signal is left out only when that signal alone doesn't fit, and no more of them than must be.
-12. `plan` tells exactly what `pack` sends, given the same tables and options.
-13. A copy is byte for byte the frame that it repeats.
-14. With nothing lost, `decode`, `instants` and `gaps` print the same for a table packed with `--send-twice` as for one packed without it. So nothing is left out or refused to make room for a copy.
-15. `gaps` gives no all-clear when two bases that it follows used one number at the same instant.
-16. With `--min-satellites N`, every instant sent has at least N satellites, or all that were measured.
-17. `plan` exits with 0 only if everything asked for is sent, copies included.
+5. A signal is dropped only when the instant doesn't fit or the signal is held, and never while a lower-priority one is sent. Once it's crowded out, its station doesn't send it again until `--hold` has passed, except as an instant's best signal.
+6. A satellite that has its instant's best signal is left out only when that signal alone doesn't fit, and no more of them than must be. With `--min-satellites N`, every instant sent has at least N satellites, or all that were measured.
+7. A copy is byte for byte the frame that it repeats, and nothing is left out or refused to make room for one. With nothing lost, `decode`, `instants` and `gaps` print the same for a table packed with `--send-twice` as for one packed without it.
+8. `plan` tells exactly what `pack` sends, given the same tables and options, and exits with 0 only if that's everything asked for, copies included.
+9. Any time at which the paver lacked a complete, fresh set is shown as a gap, and no other time is, going by the times of arrival that README.md defines. Where damage at an end of the recording hides the time, or two bases that it follows used one number at the same instant, `gaps` says so and gives no all-clear.
+10. A damaged frame is reported and never used, and doesn't cost the good frames around it.
+11. With `--station`, adding or removing other stations' intact frames changes no row of `decode` or `instants`, nor of `gaps` when both `--from` and `--to` are given. Rule 10 comes first: a cut frame counts as good if a neighbor's frame beside it supplies just the bytes that it lost.
 
 These hold against accidents, and not against made-up input, since only `pack` writes frames.
 
