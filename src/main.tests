@@ -10,7 +10,7 @@ import ./samples
 const stations_table: [u8] = embed "../examples/stations.csv"
 const measurements_table: [u8] = embed "../examples/measurements.csv"
 
-fn with_tool(scene: fn()) {
+pub fn with_tool(scene: fn()) {
   scenarios.run(main, autostart: false, () => {
     write_file("stations", stations_table)
     write_file("in", measurements_table)
@@ -18,7 +18,7 @@ fn with_tool(scene: fn()) {
   })
 }
 
-fn refusal(reason: Str) -> CommandResult {
+pub fn refusal(reason: Str) -> CommandResult {
   CommandResult { exit_code: 2, stderr: "paver: {reason}\n" }
 }
 
@@ -63,6 +63,14 @@ test "a refused pack leaves the output as it was" with scenarios {
     }
 
     expect read_file("out") == "old"
+  })
+}
+
+test "an input isn't replaced under another spelling of its name" with scenarios {
+  with_tool(() => {
+    table = read_file("in") else panic("the example is there")
+    expect run_command("pack in -s stations -o ./in") == refusal("--out is one of the inputs")
+    expect read_file("in") == table
   })
 }
 
@@ -269,6 +277,19 @@ test "a recording that ends in static doesn't get an all-clear" with scenarios {
   })
 }
 
+test "a recording of nothing but static is one gap" with scenarios {
+  shift = "--from 2027-01-07T08:00:00Z --to 2027-01-07T08:00:30Z"
+  with_tool(() => {
+    expect run_command("gaps - {shift}", input: "static") == CommandResult {
+      exit_code: 1,
+      stdout: "from,to,seconds,incomplete,no_position,late\n"
+        + "2027-01-07T08:00:00.000Z,2027-01-07T08:00:30.000Z,30.000,0,0,0\n",
+      stderr: "skipped 6 damaged bytes at offset 0\nreleased 0 of 0 instants\n"
+        + "1 gap: no complete, fresh set for 30.000 of 30.000 seconds\n",
+    }
+  })
+}
+
 test "damage at either end is doubted, unless that end's time is given" with scenarios {
   (head, tail) = (each("", "?"), each("", "?"))
   from = each("", "--from 2027-01-07T08:00:00Z")
@@ -362,9 +383,23 @@ test "a table that's ambiguous or empty is refused with its line" with scenarios
   })
 }
 
+test "a cell is repeated if it's the same station's at the same time, in any zone" with scenarios {
+  with_tool(() => {
+    write_tables([
+      measured_at("08:00:00", 17),
+      measured_at("08:00:00", 18),
+      "2027-01-07T09:00:00+01:00,17,3,1,21034567.733,110537399.386,48",
+    ])
+
+    expect run_command("pack in -s stations -o out")
+      == refusal("in: line 4: this instant already has a value for this satellite and signal")
+    expect read_file_bytes("out") is none
+  })
+}
+
 // ## Packing a table that gives its base's position
 
-const two_stations =
+pub const two_stations =
   "station,x,y,z\n17,3922604.5521,298873.0164,5003637.2310\n18,3923000,299000,5003300\n"
 
 const morning_position = "3922604.5521,298873.0164,5003637.2310"
