@@ -4,6 +4,11 @@ import server/scenarios {
   CommandResult, check_all_or_nothing, main_host, read_file, read_file_bytes, run_command,
   start_command, write_file,
 }
+import ./end_to_end/commands { gap_rows, pack_and_read, refusal, rows_printed, saved_broadcast }
+import ./end_to_end/tables {
+  every_pair, gaps_header, instant_rows, measured_at, morning_position, plan_header, planned,
+  required_columns, stamp, two_stations, write_tables,
+}
 import ./narrow_model
 import ./samples
 
@@ -16,10 +21,6 @@ pub fn with_tool(scene: fn()) {
     write_file("in", measurements_table)
     scene()
   })
-}
-
-pub fn refusal(reason: Str) -> CommandResult {
-  CommandResult { exit_code: 2, stderr: "paver: {reason}\n" }
 }
 
 test "pack says what it sent and what it dropped" with scenarios {
@@ -115,10 +116,7 @@ test "whatever fails, the broadcast is saved whole or not at all" with scenarios
 
 // Packs the example into "out": an announcement of 31 bytes, and then two frames for each instant.
 // Those of the first four instants have 94 and 72 bytes.
-fn packed_example(options: Str = "") -> List<u8> {
-  expect run_command("pack in -s stations -o out --frame-bytes 100 {options}").exit_code == 0
-  read_file_bytes("out") else panic("pack succeeded")
-}
+fn packed_example(options: Str = "") -> List<u8> { pack_and_read("--frame-bytes 100 {options}") }
 
 // The example's table, as decode should print it.
 fn decoded_example(without: Str = "no row") -> Text {
@@ -191,7 +189,7 @@ test "two stations keep their own positions, and the extreme values survive" wit
   with_tool(() => {
     write_file("stations", "station,x,y,z\n65535,1,2,6399999.9999\n0,-6399999.9999,0,-0.0001\n")
     write_file("in", header + high + low)
-    _ = packed_example()
+    _ = pack_and_read()
     expect run_command("decode out").stdout == header + low + high
     expect run_command("decode out --station 65535")
       == CommandResult { stdout: header + high, stderr: "released 1 of 1 instant\n" }
@@ -218,14 +216,6 @@ test "a saved broadcast decodes, whatever its position" with scenarios {
   })
 }
 
-// Returns the rows of the table of gaps, with their times cut down to the seconds.
-fn gap_rows(broadcast: [u8], options: Str = "") -> List<Text> {
-  run = run_command("gaps - {options}", input: broadcast)
-  rows = run.stdout.lines()[1..].map(row => row.replace("2027-01-07T08:00:", "").replace("Z", ""))
-  expect run.exit_code == if rows.is_empty() { 0 } else { 1 }
-  rows
-}
-
 test "gaps shows when a lost frame left the paver with a stale set" with scenarios {
   with_tool(() => {
     var broadcast = packed_example()
@@ -234,8 +224,7 @@ test "gaps shows when a lost frame left the paver with a stale set" with scenari
     expect gap_rows(broadcast).is_empty()
     expect run_command("gaps - --max-age 1500ms", input: broadcast) == CommandResult {
       exit_code: 1,
-      stdout: "from,to,seconds,incomplete,no_position,late\n"
-        + "2027-01-07T08:00:01.500Z,2027-01-07T08:00:02.000Z,0.500,1,0,0\n",
+      stdout: gaps_header + "2027-01-07T08:00:01.500Z,2027-01-07T08:00:02.000Z,0.500,1,0,0\n",
       stderr: "released 5 of 6 instants, 1 incomplete\n"
         + "1 gap: no complete, fresh set for 0.500 of 6.500 seconds\n",
     }
@@ -269,7 +258,7 @@ test "a recording that ends in static doesn't get an all-clear" with scenarios {
     expect gap_rows(broadcast, "--to 2027-01-07T08:00:06Z") == ["02.000,06.000,4.000,0,0,0"]
     expect run_command("gaps -", input: broadcast) == CommandResult {
       exit_code: 1,
-      stdout: "from,to,seconds,incomplete,no_position,late\n",
+      stdout: gaps_header,
       stderr: "skipped 874 damaged bytes at offset 197\nreleased 1 of 1 instant\n"
         + "0 gaps: no complete, fresh set for 0.000 of 2.000 seconds\n"
         + "the recording ends in damage, which may hide a gap, so give --to\n",
@@ -282,8 +271,7 @@ test "a recording of nothing but static is one gap" with scenarios {
   with_tool(() => {
     expect run_command("gaps - {shift}", input: "static") == CommandResult {
       exit_code: 1,
-      stdout: "from,to,seconds,incomplete,no_position,late\n"
-        + "2027-01-07T08:00:00.000Z,2027-01-07T08:00:30.000Z,30.000,0,0,0\n",
+      stdout: gaps_header + "2027-01-07T08:00:00.000Z,2027-01-07T08:00:30.000Z,30.000,0,0,0\n",
       stderr: "skipped 6 damaged bytes at offset 0\nreleased 0 of 0 instants\n"
         + "1 gap: no complete, fresh set for 30.000 of 30.000 seconds\n",
     }
@@ -321,7 +309,7 @@ test "gaps refuses a period that it can't judge" with scenarios {
 test "gaps doesn't move a leap second past a gap" with scenarios {
   with_tool(() => {
     write_file("in", "{reports.measurements_header}2017-01-01T00:00:00.9Z,17,1,1,0,0,0,,,")
-    _ = packed_example()
+    _ = pack_and_read()
     expect run_command("gaps out --from 2017-01-01T00:00:00Z").exit_code == 1
     expect run_command("gaps out --from 2016-12-31T23:59:60.9Z").exit_code == 2
   })
@@ -345,7 +333,7 @@ test "a time means the same in an option as in a table, or both refuse it" with 
 }
 
 test "a satellite or a signal that's out of range is refused with its range" with scenarios {
-  header = "time,station,satellite,signal,range,phase,strength\n"
+  header = "{required_columns}\n"
   with_tool(() => {
     expect run_command(
       "pack - -s stations -o out",
@@ -366,7 +354,7 @@ test "a reader that goes away ends the tool quietly, with 141" with scenarios {
 }
 
 test "a table that's ambiguous or empty is refused with its line" with scenarios {
-  header = "time,station,satellite,signal,range,phase,strength\n"
+  header = "{required_columns}\n"
   row = "2017-01-01T00:00:00Z,17,1,1,0,0,0\n"
   command = "pack - -s stations -o out"
   with_tool(() => {
@@ -399,16 +387,6 @@ test "a cell is repeated if it's the same station's at the same time, in any zon
 
 // ## Packing a table that gives its base's position
 
-pub const two_stations =
-  "station,x,y,z\n17,3922604.5521,298873.0164,5003637.2310\n18,3923000,299000,5003300\n"
-
-const morning_position = "3922604.5521,298873.0164,5003637.2310"
-
-// A row's seven required fields, at a time of day on 2027-01-07.
-fn measured_at(time: Str, number: Int) -> Text {
-  "2027-01-07T{time}.000Z,{number},3,1,21034567.733,110537399.386,48"
-}
-
 fn contradiction_on(line: Int) -> CommandResult {
   refusal(
     "in: line {line}: base_x, base_y or base_z differs from this station's position in the table of stations, so pack each setup separately, or remove those columns if the position is being corrected on purpose"
@@ -426,10 +404,7 @@ test "a row isn't packed under a position that it contradicts" with scenarios {
     write_file("in", header + morning + moved)
     expect run_command("pack in -s stations -o out") == contradiction_on(3)
 
-    write_file(
-      "in",
-      "base_z,time,station,satellite,signal,range,phase,strength\n5003637.2311,{measured_at("08:00:00", 17)}\n",
-    )
+    write_file("in", "base_z,{required_columns}\n5003637.2311,{measured_at("08:00:00", 17)}\n")
     expect run_command("pack in -s stations -o out") == contradiction_on(2)
 
     write_file("in", header + morning + unchecked + misplaced)
@@ -476,7 +451,7 @@ test "a table is packed just when no field contradicts its station" (seed: u64) 
   rng.shuffle(edit axes)
   axes.truncate(rng.below(4))
 
-  var plain = "time,station,satellite,signal,range,phase,strength\n"
+  var plain = "{required_columns}\n"
   var table = axes.map(((name, _)) => "{name},").join("") + plain
   var first_wrong_line: Int? = none
   for line in 2..8 {
@@ -516,7 +491,7 @@ fn misspelling_of(name: Str) -> CommandResult {
 }
 
 test "a nearly right header doesn't let a wrong position through" with scenarios {
-  header = "time,station,satellite,signal,range,phase,strength,base_x,Base_y,base_z\n"
+  header = "{required_columns},base_x,Base_y,base_z\n"
   with_tool(() => {
     write_file(
       "in",
@@ -598,7 +573,7 @@ test "the first row that's off the Earth is named, even if it isn't used" with s
 }
 
 test "stations at exactly 6,300 and 6,400 km pass" with scenarios {
-  header = "time,station,satellite,signal,range,phase,strength,Base_xy\n"
+  header = "{required_columns},Base_xy\n"
   with_tool(() => {
     write_file("stations", "station,x,y,z\n17,3780000,0,-5040000\n18,0,-3840000,5120000\n")
     write_file("in", "{header}{measured_at("08:00:00", 17)},1\n{measured_at("08:00:00", 18)},2\n")
@@ -612,17 +587,14 @@ test "stations at exactly 6,300 and 6,400 km pass" with scenarios {
 // ## Following one station among others
 
 // Packs a measurement for each of these stations, at each of its seconds after 08:00.
-fn packed_seconds(senders: [(Int, List<Int>)]) -> List<u8> {
-  var table = "time,station,satellite,signal,range,phase,strength\n"
+fn packed_seconds(senders: [(Int, List<Int>)], stations: Str = two_stations) -> List<u8> {
+  var rows = List<Text>()
   for (number, seconds) in senders {
-    for second in seconds {
-      table.add("{measured_at("08:00:{second.zero_pad(2)}", number)}\n")
-    }
+    for second in seconds { rows.push(measured_at("08:00:{second.zero_pad(2)}", number)) }
   }
 
-  write_file("stations", two_stations)
-  expect run_command("pack - -s stations -o out", input: table).exit_code == 0
-  read_file_bytes("out") else panic("pack succeeded")
+  write_tables(rows, stations)
+  pack_and_read()
 }
 
 test "a neighbor's clock doesn't make the followed station late" with scenarios {
@@ -711,10 +683,9 @@ test "--station gives the rows of that station's frames alone" (seed: u64) with 
 // ## Two bases with one number
 
 // What a station 17 at this position sends, for each of its first seconds after 08:00.
-fn messages_from(position: Str, seconds: Int) -> List<message.Message> {
-  write_tables(List.filled_by(seconds, second => measured_at("08:00:{second.zero_pad(2)}", 17)))
-  write_file("stations", "station,x,y,z\n17,{position}\n")
-  samples.messages_in(packed_example())
+fn messages_from(position: Str, count: Int) -> List<message.Message> {
+  seconds = List.filled_by(count, second => second)
+  samples.messages_in(packed_seconds([(17, seconds)], "station,x,y,z\n17,{position}\n"))
 }
 
 test "another base with our number doesn't hide our outage" with scenarios {
@@ -725,7 +696,7 @@ test "another base with our number doesn't hide our outage" with scenarios {
     write_file("heard", (ours + theirs).sorted_by(each => each.time()).flat_map(frame.encode))
     expect run_command("gaps heard --station 17 {minute}") == CommandResult {
       exit_code: 1,
-      stdout: "from,to,seconds,incomplete,no_position,late\n",
+      stdout: gaps_header,
       stderr: "released 70 of 70 instants\n"
         + "0 gaps: no complete, fresh set for 0.000 of 60.000 seconds\n"
         + "two bases used station 17 at once, first at 2027-01-07T08:00:00.000Z\n",
@@ -789,8 +760,6 @@ data ModelInstant {
   released_by: Int?,
 }
 
-fn stamp(ms: Int) -> Text { "1970-01-01T00:00:00.{ms.zero_pad(3)}Z" }
-
 // The two that share a number measure at different times, so their rows have only one order.
 fn times_of(base: Int) -> List<Int> { [10, 14, 18].map(time => time + base % 2) }
 
@@ -810,10 +779,8 @@ fn frames_of(base: Int) -> List<Arrival> {
     "in",
     reports.measurements_header + times_of(base).map(time => rows_of(base, time)).join(""),
   )
-  expect run_command("pack in -s stations -o out --frame-bytes 50 --announce-every 8ms").exit_code
-    == 0
 
-  var rest = read_file_bytes("out") else panic("pack succeeded")
+  var rest = pack_and_read("--frame-bytes 50 --announce-every 8ms")
   var frames = List<Arrival>()
   for at, time in times_of(base) {
     halves: List<Int?> = if at == 1 { [0, 1] } else { [none, 0, 1] }
@@ -907,8 +874,6 @@ fn model_gaps(
   })
 }
 
-fn rows_printed(run: CommandResult) -> List<Text> { run.stdout.lines()[1..].map(row => "{row}") }
-
 test "three bases on one bad link are decoded as a plain model says" (seed: u64) with scenarios {
   with_tool(() => {
     // Frames are lost, repeated and delayed.
@@ -949,31 +914,6 @@ test "three bases on one bad link are decoded as a plain model says" (seed: u64)
 }
 
 // ## Planning for a narrow radio
-
-const plan_header =
-  "time,station,frames,frames_needed,dropped_signals,held_signals,dropped_satellites\n"
-
-// Each row begins with its seconds after 08:00.
-fn planned(rows: [Str]) -> Text {
-  plan_header + rows.map(row => "2027-01-07T08:00:{row}\n").join("")
-}
-
-// Returns an instant's rows, for cells that are a satellite, a signal and a strength.
-fn instant_rows(seconds: Str, number: Int, cells: [(Int, Int, Int)]) -> List<Text> {
-  cells.map(((satellite, signal, strength)) => {
-    digits = "{satellite.zero_pad(2)}.{signal.zero_pad(3)}"
-    "2027-01-07T08:00:{seconds}Z,{number},{satellite},{signal},210000{digits},1100000{digits},{strength}"
-  })
-}
-
-fn every_pair(satellites: [Int], signals: [Int]) -> List<(Int, Int, Int)> {
-  satellites.flat_map(satellite => signals.map(signal => (satellite, signal, 45)))
-}
-
-fn write_tables(rows: [Text]) {
-  write_file("stations", two_stations)
-  write_file("in", "time,station,satellite,signal,range,phase,strength\n{rows.join("\n")}")
-}
 
 test "plan lists what each instant loses, and says what would lose nothing" with scenarios {
   with_tool(() => {
@@ -1299,8 +1239,7 @@ test "plan and pack both follow the plain model of a narrow radio" (seed: u64) w
     expect shown.stdout == plan_header + expected.map(each => as_planned(each, options)).join("")
     expect packed.exit_code == 0
     on_air = expected.map(each => narrow_model.on_air(each.sent, options))
-    expect part_indexes(read_file_bytes("out") else panic("pack succeeded"))
-      == on_air.flat_map(each => each)
+    expect part_indexes(saved_broadcast()) == on_air.flat_map(each => each)
 
     losses = packed.stderr.lines()[1..]
     cut_short = on_air.count(indexes => indexes.size < 2 * Set.of(indexes).size)
@@ -1360,7 +1299,7 @@ test "pack's summary counts the copies, and the reading commands don't" with sce
       "2027-01-07T08:00:02.000Z,17,3,3,released,2027-01-07T08:00:02.000Z",
     ]
 
-    expect gap_rows(read_file_bytes("out") else panic("pack succeeded")).is_empty()
+    expect gap_rows(saved_broadcast()).is_empty()
   })
 }
 

@@ -1,7 +1,9 @@
 // One table is packed, and its broadcast is then read by each of the other commands.
 import server/scenarios { CommandResult, run_command, write_file }
-import ../main { refusal, two_stations, with_tool }
+import ../main { with_tool }
 import ../reports
+import ./commands { refusal }
+import ./tables { gaps_header, two_stations }
 
 // Its rows and columns are out of order, its times are in three zones, and it has an extra column.
 const untidy_table = """
@@ -40,7 +42,7 @@ test "either station's sets count, within a period that's given in two zones" wi
   with_broadcast(() => {
     expect run_command("gaps out --max-age 1500ms {period}") == CommandResult {
       exit_code: 1,
-      stdout: "from,to,seconds,incomplete,no_position,late\n"
+      stdout: gaps_header
         + "2027-01-07T07:59:59.000Z,2027-01-07T08:00:00.000Z,1.000,0,0,0\n"
         + "2027-01-07T08:00:02.500Z,2027-01-07T08:00:03.250Z,0.750,0,0,0\n"
         + "2027-01-07T08:00:04.750Z,2027-01-07T08:00:05.000Z,0.250,0,0,0\n"
