@@ -5,6 +5,10 @@ import server/scenarios {
   start_command, write_file,
 }
 import ./end_to_end/commands { gap_rows, pack_and_read, refusal, rows_printed, saved_broadcast }
+import ./end_to_end/example {
+  announcement_bytes, decoded_example, instant_offset, last_part_offset, measurements_table,
+  packed_example, stations_table,
+}
 import ./end_to_end/tables {
   every_pair, gaps_header, instant_rows, measured_at, morning_position, plan_header, planned,
   required_columns, stamp, two_stations, write_tables,
@@ -12,9 +16,7 @@ import ./end_to_end/tables {
 import ./narrow_model
 import ./samples
 
-const stations_table: [u8] = embed "../examples/stations.csv"
-const measurements_table: [u8] = embed "../examples/measurements.csv"
-
+// Runs the scene on a machine that has the example's tables, in the files "in" and "stations".
 pub fn with_tool(scene: fn()) {
   scenarios.run(main, autostart: false, () => {
     write_file("stations", stations_table)
@@ -114,18 +116,6 @@ test "whatever fails, the broadcast is saved whole or not at all" with scenarios
   with_tool(() => check_all_or_nothing("pack in -s stations -o out"))
 }
 
-// Packs the example into "out": an announcement of 31 bytes, and then two frames for each instant.
-// Those of the first four instants have 94 and 72 bytes.
-fn packed_example(options: Str = "") -> List<u8> { pack_and_read("--frame-bytes 100 {options}") }
-
-// The example's table, as decode should print it.
-fn decoded_example(without: Str = "no row") -> Text {
-  lines = (measurements_table.utf8() else panic("it's text")).lines()
-  rows = lines[1..].filter(row => not row.contains(without))
-  "{lines[0]},base_x,base_y,base_z\n"
-    + rows.map(row => "{row},3922604.5521,298873.0164,5003637.2310\n").join("")
-}
-
 test "decode gives back the table, which packs into the same bytes" with scenarios {
   with_tool(() => {
     broadcast = packed_example()
@@ -139,14 +129,16 @@ test "decode gives back the table, which packs into the same bytes" with scenari
 test "one damaged frame withholds its whole instant, and no other" with scenarios {
   with_tool(() => {
     var broadcast = packed_example()
-    broadcast[300] ^= 1
+    damaged = last_part_offset(second: 1)
+    broadcast[damaged + 9] ^= 1
     expect run_command("decode -", input: broadcast) == CommandResult {
       exit_code: 1,
       stdout: decoded_example(without: "08:00:01"),
-      stderr: "skipped 72 damaged bytes at offset 291\nreleased 5 of 6 instants, 1 incomplete\n",
+      stderr: "skipped 72 damaged bytes at offset {damaged}\nreleased 5 of 6 instants, 1 incomplete\n",
     }
 
-    expect run_command("instants -", input: broadcast[..363]).stdout.lines() == [
+    first_two = broadcast[..instant_offset(second: 2)]
+    expect run_command("instants -", input: first_two).stdout.lines() == [
       "time,station,frames_heard,frames_sent,status,released_at",
       "2027-01-07T08:00:00.000Z,17,2,2,released,2027-01-07T08:00:00.000Z",
       "2027-01-07T08:00:01.000Z,17,1,2,incomplete,",
@@ -170,7 +162,7 @@ test "a moved base's measurements aren't paired with its old position" with scen
   with_tool(() => {
     before = packed_example()
     write_file("stations", "station,x,y,z\n17,3922900,298873,5003400\n")
-    broadcast = concat([before[..31], packed_example()[31..]])
+    broadcast = concat([before[..announcement_bytes], packed_example()[announcement_bytes..]])
     expect run_command("decode -", input: broadcast) == CommandResult {
       exit_code: 1,
       stdout: reports.measurements_header,
@@ -220,7 +212,7 @@ test "gaps shows when a lost frame left the paver with a stale set" with scenari
   with_tool(() => {
     var broadcast = packed_example()
     expect gap_rows(broadcast, "--max-age 1s").is_empty()
-    broadcast.remove_range(291, 363)
+    broadcast.remove_range(last_part_offset(second: 1), instant_offset(second: 2))
     expect gap_rows(broadcast).is_empty()
     expect run_command("gaps - --max-age 1500ms", input: broadcast) == CommandResult {
       exit_code: 1,
@@ -233,8 +225,9 @@ test "gaps shows when a lost frame left the paver with a stale set" with scenari
 
 test "a paver that misses the position has nothing until the next announcement" with scenarios {
   with_tool(() => {
-    expect gap_rows(packed_example("--announce-every 3s")[31..]) == ["00.000,03.000,3.000,0,0,3"]
-    expect gap_rows(packed_example()[31..]) == ["00.000,07.000,7.000,0,6,0"]
+    expect gap_rows(packed_example("--announce-every 3s")[announcement_bytes..])
+      == ["00.000,03.000,3.000,0,0,3"]
+    expect gap_rows(packed_example()[announcement_bytes..]) == ["00.000,07.000,7.000,0,6,0"]
   })
 }
 
@@ -244,7 +237,7 @@ test "gaps at the edges of a recording are shown" with scenarios {
     broadcast = packed_example()
     expect gap_rows(broadcast, shift) == ["07.000,30.000,23.000,0,0,0"]
     expect gap_rows([], shift) == ["01.000,30.000,29.000,0,0,0"]
-    expect gap_rows(broadcast[..125]) == ["00.000,02.000,2.000,1,0,0"]
+    expect gap_rows(broadcast[..last_part_offset(second: 0)]) == ["00.000,02.000,2.000,1,0,0"]
     expect gap_rows(broadcast, "--station 5") == ["00.000,05.001,5.001,0,0,0"]
     expect gap_rows(broadcast, "--max-age 1000000h").is_empty()
   })
@@ -254,12 +247,13 @@ test "a recording that ends in static doesn't get an all-clear" with scenarios {
   with_tool(() => {
     // Only the first of the six instants is left.
     var broadcast = packed_example()
-    for edit byte in broadcast[197..] { byte = 0 }
+    static_from = instant_offset(second: 1)
+    for edit byte in broadcast[static_from..] { byte = 0 }
     expect gap_rows(broadcast, "--to 2027-01-07T08:00:06Z") == ["02.000,06.000,4.000,0,0,0"]
     expect run_command("gaps -", input: broadcast) == CommandResult {
       exit_code: 1,
       stdout: gaps_header,
-      stderr: "skipped 874 damaged bytes at offset 197\nreleased 1 of 1 instant\n"
+      stderr: "skipped 874 damaged bytes at offset {static_from}\nreleased 1 of 1 instant\n"
         + "0 gaps: no complete, fresh set for 0.000 of 2.000 seconds\n"
         + "the recording ends in damage, which may hide a gap, so give --to\n",
     }
@@ -285,8 +279,9 @@ test "damage at either end is doubted, unless that end's time is given" with sce
   (doubts_start, doubts_end) = (head != "" and from == "", tail != "" and to == "")
   with_tool(() => {
     sent = packed_example()
-    shown =
-      run_command("gaps - {from} {to}", input: concat([head, sent[..197], "?", sent[197..], tail]))
+    between = instant_offset(second: 1)
+    recording = concat([head, sent[..between], "?", sent[between..], tail])
+    shown = run_command("gaps - {from} {to}", input: recording)
     expect shown.stderr.contains("give --from") == doubts_start
     expect shown.stderr.contains("give --to") == doubts_end
     expect shown.exit_code == if doubts_start or doubts_end { 1 } else { 0 }
@@ -627,7 +622,7 @@ test "a neighbor's frame can supply the byte that a cut frame lost" with scenari
   neighbor = announcement_frame(samples.site_at(18, 0), time)
   instant =
     frame.encode(:part(samples.parts_of(samples.observed(ours, time, samples.sky(1, 1)))[0]))
-  cut = instant + position[..30]
+  cut = instant + position[..position.size - 1]
 
   // These are also the bytes of a whole frame and then a damaged one, which mustn't cost it.
   expect cut + neighbor == instant + position + neighbor[1..]
@@ -785,7 +780,7 @@ fn frames_of(base: Int) -> List<Arrival> {
   for at, time in times_of(base) {
     halves: List<Int?> = if at == 1 { [0, 1] } else { [none, 0, 1] }
     for half in halves {
-      size = if half is none { 31 } else { 50 }
+      size = if half is none { announcement_bytes } else { 50 }
       frames.push(Arrival { base, time, half, bytes: rest[..size] })
       rest.remove_range(0, size)
     }
@@ -1390,11 +1385,12 @@ test "what's left after drops and holds is sent twice" with scenarios {
 test "a copy saves the instant that a damaged frame would have cost" with scenarios {
   with_tool(() => {
     var broadcast = packed_example("--send-twice")
-    broadcast[500] ^= 1
+    damaged = last_part_offset(second: 1, times_sent: 2)
+    broadcast[damaged + 43] ^= 1
     expect run_command("decode -", input: broadcast) == CommandResult {
       exit_code: 1,
       stdout: decoded_example(),
-      stderr: "skipped 72 damaged bytes at offset 457\nreleased 6 of 6 instants\n",
+      stderr: "skipped 72 damaged bytes at offset {damaged}\nreleased 6 of 6 instants\n",
     }
   })
 }
