@@ -9,11 +9,11 @@ import ./end_to_end/example {
   announcement_bytes, decoded_example, instant_offset, last_part_offset, measurements_table,
   packed_example, stations_table,
 }
+import ./end_to_end/narrow_model
 import ./end_to_end/tables {
   every_pair, gaps_header, instant_rows, measured_at, morning_position, plan_header, planned,
   required_columns, stamp, two_stations, write_tables,
 }
-import ./narrow_model
 import ./samples
 
 // Runs the scene on a machine that has the example's tables, in the files "in" and "stations".
@@ -1130,79 +1130,6 @@ test "a waiting signal holds back those below it, unless it's the best or absent
   })
 }
 
-// Two stations' skies come and go, and strengths often tie.
-fn drawn_instants(edit rng: random.Rng) -> List<narrow_model.Instant> {
-  var instants = List<narrow_model.Instant>()
-  for at in 0..24 {
-    var rows = List<narrow_model.Row>()
-    density = rng.below(6)
-    for satellite in [1, 2, 3, 9, 10, 11, 20, 33, 63, 64] {
-      for signal in [1, 2, 10, 32] {
-        strength = [0, 40, 41, 255][rng.below(4)]
-        if rng.below(8) < density { rows.push(narrow_model.Row { satellite, signal, strength }) }
-      }
-    }
-
-    if not rows.is_empty() {
-      instants.push(narrow_model.Instant { time: at / 2, station: 9 + at % 2, rows })
-    }
-  }
-
-  instants
-}
-
-fn drawn_options(edit rng: random.Rng) -> narrow_model.Options {
-  narrow_model.Options {
-    frame_bytes: 50 + rng.below(60),
-    max_frames: 1 + rng.below(3),
-    priority: List.filled_by(rng.below(4), _ => [1, 2, 7, 10, 32][rng.below(5)]),
-    min_satellites: if rng.below(6) == 0 { none } else { 1 + rng.below(3) },
-    hold_ms: rng.below(5),
-    send_twice: rng.below(2) == 0,
-  }
-}
-
-// It keeps one instant even if that's refused, since a table can't be empty.
-fn without_refused(
-  instants: [narrow_model.Instant],
-  options: narrow_model.Options,
-) -> List<narrow_model.Instant> {
-  _ = narrow_model.outcomes(instants, options) catch refused {
-    others = instants.filter(each => each.time != refused.time or each.station != refused.station)
-    return if others.is_empty() { instants } else { without_refused(others, options) }
-  }
-
-  instants
-}
-
-fn as_arguments(options: narrow_model.Options) -> Text {
-  var words = "in -s stations --frame-bytes {options.frame_bytes} --max-frames {options.max_frames}"
-  for signal in options.priority { words.add(" -p {signal}") }
-  if options.min_satellites is some(fewest) { words.add(" --min-satellites {fewest}") }
-  if options.hold_ms > 0 { words.add(" --hold {options.hold_ms}ms") }
-  if options.send_twice { words.add(" --send-twice") }
-  words
-}
-
-fn as_decoded(instant: narrow_model.Instant, rows: [narrow_model.Row]) -> Text {
-  origin = "{stamp(instant.time)},{instant.station}"
-  rows
-    .map(
-      row => "{origin},{row.satellite},{row.signal},0.000,0.000,{row.strength},1.0000,2.0000,6356752.0000\n"
-    )
-    .join("")
-}
-
-fn as_planned(outcome: narrow_model.Outcome, options: narrow_model.Options) -> Text {
-  narrow_model.Instant { time, station: number, rows } = outcome.instant
-  frames = "{narrow_model.on_air(outcome.sent, options).size},{narrow_model.frames(rows, options)}"
-  lists = [outcome.crowded_out, outcome.held, outcome.dropped_satellites].map(
-    list => list.sorted().map(each => "{each}").join(" ")
-  )
-
-  "{stamp(time)},{number},{frames},{lists.join(",")}\n"
-}
-
 fn part_indexes(broadcast: [u8]) -> List<Int> {
   samples.messages_in(broadcast)
     .filter_map(heard => if heard is :part(part) { part.slot.index } else { none })
@@ -1210,17 +1137,17 @@ fn part_indexes(broadcast: [u8]) -> List<Int> {
 
 test "plan and pack both follow the plain model of a narrow radio" (seed: u64) with scenarios {
   var rng = random.new(seed)
-  var instants = drawn_instants(edit rng)
-  options = drawn_options(edit rng)
+  var instants = narrow_model.drawn_instants(edit rng)
+  options = narrow_model.drawn_options(edit rng)
 
   // One instant can refuse a table, so most tables would otherwise try nothing else.
-  if rng.below(2) == 0 { instants = without_refused(instants, options) }
+  if rng.below(2) == 0 { instants = narrow_model.without_refused(instants, options) }
   header = reports.measurements_header
   with_tool(() => {
-    write_file("stations", "station,x,y,z\n9,1,2,6356752\n10,1,2,6356752\n")
-    write_file("in", header + instants.reversed().map(each => as_decoded(each, each.rows)).join(""))
-    shown = run_command("plan {as_arguments(options)}")
-    packed = run_command("pack {as_arguments(options)} -o out")
+    write_file("stations", narrow_model.stations)
+    write_file("in", header + narrow_model.as_measured(instants.reversed()))
+    shown = run_command("plan {narrow_model.as_arguments(options)}")
+    packed = run_command("pack {narrow_model.as_arguments(options)} -o out")
     expected = narrow_model.outcomes(instants, options) catch refused {
       expect shown == packed and shown.exit_code == 2
       expect shown.stderr.starts_with("paver: station {refused.station} at {stamp(refused.time)}: ")
@@ -1231,7 +1158,8 @@ test "plan and pack both follow the plain model of a narrow radio" (seed: u64) w
       return
     }
 
-    expect shown.stdout == plan_header + expected.map(each => as_planned(each, options)).join("")
+    expect shown.stdout
+      == plan_header + expected.map(each => narrow_model.as_planned(each, options)).join("")
     expect packed.exit_code == 0
     on_air = expected.map(each => narrow_model.on_air(each.sent, options))
     expect part_indexes(saved_broadcast()) == on_air.flat_map(each => each)
@@ -1246,7 +1174,7 @@ test "plan and pack both follow the plain model of a narrow radio" (seed: u64) w
     expect shown.stderr.lines().size == losses.size + 1
       and shown.stderr.lines()[..losses.size] == losses
     expect run_command("decode out").stdout
-      == header + expected.map(each => as_decoded(each.instant, each.sent)).join("")
+      == header + expected.map(each => narrow_model.as_decoded(each.instant, each.sent)).join("")
   })
 }
 
@@ -1397,21 +1325,18 @@ test "a copy saves the instant that a damaged frame would have cost" with scenar
 
 test "with nothing lost, the copies change nothing that's printed" (seed: u64) with scenarios {
   var rng = random.new(seed)
-  instants = drawn_instants(edit rng)
+  instants = narrow_model.drawn_instants(edit rng)
   options = narrow_model.Options {
-    ..drawn_options(edit rng),
+    ..narrow_model.drawn_options(edit rng),
     max_frames: 1 + rng.below(12),
     send_twice: false,
   }
 
-  arguments = "{as_arguments(options)} --announce-every {1 + rng.below(5)}ms"
+  arguments = "{narrow_model.as_arguments(options)} --announce-every {1 + rng.below(5)}ms"
   followed = ["", "--station 9"][rng.below(2)]
   with_tool(() => {
-    write_file("stations", "station,x,y,z\n9,1,2,6356752\n10,1,2,6356752\n")
-    write_file(
-      "in",
-      reports.measurements_header + instants.map(each => as_decoded(each, each.rows)).join(""),
-    )
+    write_file("stations", narrow_model.stations)
+    write_file("in", reports.measurements_header + narrow_model.as_measured(instants))
     once = run_command("pack {arguments} -o once")
     twice = run_command("pack {arguments} -o twice --send-twice")
     if once.exit_code != 0 {
