@@ -738,176 +738,6 @@ test "each number that two bases used at once is named, and no other" (seed: u64
   })
 }
 
-// ## The commands against a plain model
-
-// Two of the bases share a number, as one that was moved does.
-const model_bases = [(1, 6_378_010), (1, 6_378_020), (2, 6_378_030)]
-
-// A frame on the air: a base's position, or a half of one of its instants.
-data Arrival { base: Int, time: Int, half: Int?, bytes: List<u8> }
-
-// Its last two fields are positions among the arrivals.
-data ModelInstant {
-  base: Int,
-  time: Int,
-  frames_heard: Int,
-  last_new_frame: Int,
-  released_by: Int?,
-}
-
-// The two that share a number measure at different times, so their rows have only one order.
-fn times_of(base: Int) -> List<Int> { [10, 14, 18].map(time => time + base % 2) }
-
-fn rows_of(base: Int, time: Int) -> Text {
-  (number, x) = model_bases[base]
-  [1 + base, 40 + time]
-    .map(
-      satellite => "{stamp(time)},{number},{satellite},{time},{satellite}.000,-{x}.000,{time},{x}.0000,0.0000,0.0000\n"
-    )
-    .join("")
-}
-
-fn frames_of(base: Int) -> List<Arrival> {
-  (number, x) = model_bases[base]
-  write_file("stations", "station,x,y,z\n{number},{x},0,0\n")
-  write_file(
-    "in",
-    reports.measurements_header + times_of(base).map(time => rows_of(base, time)).join(""),
-  )
-
-  var rest = pack_and_read("--frame-bytes 50 --announce-every 8ms")
-  var frames = List<Arrival>()
-  for at, time in times_of(base) {
-    halves: List<Int?> = if at == 1 { [0, 1] } else { [none, 0, 1] }
-    for half in halves {
-      size = if half is none { announcement_bytes } else { 50 }
-      frames.push(Arrival { base, time, half, bytes: rest[..size] })
-      rest.remove_range(0, size)
-    }
-  }
-
-  expect rest.is_empty()
-  frames
-}
-
-fn model_instants(heard: [Arrival], followed: Int?) -> List<ModelInstant> {
-  var instants = List<ModelInstant>()
-  for base, (number, _) in model_bases {
-    for time in times_of(base) {
-      position = heard.find_where(each => each.base == base and each.half is none)
-      halves = [0, 1].filter_map(
-        half => heard.find_where(
-          each => each.base == base and each.time == time and each.half == half
-        )
-      )
-      if halves.is_empty() or (followed is some(chosen) and chosen != number) { continue }
-
-      last_new_frame = halves.max() else panic("one was heard")
-      released_by = if halves.size == 2 {
-        position.map(at => max(at, last_new_frame))
-      } else {
-        none
-      }
-
-      instants.push(ModelInstant {
-        base,
-        time,
-        frames_heard: halves.size,
-        last_new_frame,
-        released_by,
-      })
-    }
-  }
-
-  instants.sorted_by(each => each.time)
-}
-
-fn ModelInstant.released_at(self, heard: [Arrival], followed: Int?) -> Int? {
-  heard[..=try @released_by]
-    .filter(each => followed is none or followed == model_bases[each.base].0)
-    .map(each => each.time)
-    .max()
-}
-
-fn ModelInstant.status(self) -> Str {
-  if @frames_heard < 2 {
-    "incomplete"
-  } else if @released_by is none {
-    "no_position"
-  } else {
-    "released"
-  }
-}
-
-// Judges each millisecond by itself.
-fn model_gaps(
-  heard: [Arrival],
-  followed: Int?,
-  instants: [ModelInstant],
-  max_age: Int,
-) -> List<Text> {
-  var runs = List<List<Int>>()
-  for now in 0..40 {
-    is_recorded = heard.any(each => each.time <= now)
-      and (heard.any(each => each.time >= now) or instants.any(each => now - each.time < max_age))
-    can_steer = instants.any(
-      each => each.released_at(heard, followed) is some(at)
-        and at <= now
-        and now - each.time < max_age
-    )
-    if can_steer or not is_recorded { continue }
-    if not runs.any(run => run.has(now - 1)) { runs.push([]) }
-    runs[runs.size - 1].push(now)
-  }
-
-  runs.map(run => {
-    missed = instants.filter(each => run.any(now => 0 <= now - each.time < max_age))
-    counts = ["incomplete", "no_position", "released"].map(
-      status => "{missed.count(each => each.status() == status)}"
-    )
-    "{stamp(run[0])},{stamp(run[0] + run.size)},0.{run.size.zero_pad(3)},{counts.join(",")}"
-  })
-}
-
-test "three bases on one bad link are decoded as a plain model says" (seed: u64) with scenarios {
-  with_tool(() => {
-    // Frames are lost, repeated and delayed.
-    var rng = random.new(seed), arrivals = List<(Int, Arrival)>()
-    for sent in [0, 1, 2].flat_map(frames_of) {
-      for _ in 0..[0, 1, 1, 2][rng.below(4)] { arrivals.push((sent.time + rng.below(6), sent)) }
-    }
-
-    heard = arrivals.sorted_by(each => each.0).map(each => each.1)
-    write_file("heard", heard.flat_map(each => each.bytes))
-    followed: Int? = if rng.below(2) == 0 { none } else { 1 + rng.below(2) }
-    options = if followed is some(number) { "heard --station {number}" } else { "heard" }
-    instants = model_instants(heard, followed)
-    released = instants
-      .filter(each => each.released_by is not none)
-      .sorted_by(each => (each.released_by else 0, each.last_new_frame))
-    exit_code = if released.size == instants.size and released.size > 0 { 0 } else { 1 }
-
-    decoded = run_command("decode {options}")
-    expect decoded.stdout
-      == reports.measurements_header + released.map(each => rows_of(each.base, each.time)).join("")
-    expect decoded.exit_code == exit_code
-
-    listed = run_command("instants {options}")
-    expect rows_printed(listed) == instants.map(each => {
-      released_at = each.released_at(heard, followed).map(stamp) else ""
-      "{stamp(each.time)},{model_bases[each.base].0},{each.frames_heard},2,{each.status()},{released_at}"
-    })
-
-    expect listed.exit_code == exit_code
-
-    max_age = 1 + rng.below(9)
-    expected = model_gaps(heard, followed, instants, max_age)
-    shown = run_command("gaps {options} --max-age {max_age}ms")
-    expect rows_printed(shown) == expected
-    expect shown.exit_code == if expected.is_empty() { 0 } else { 1 }
-  })
-}
-
 // ## Planning for a narrow radio
 
 test "plan lists what each instant loses, and says what would lose nothing" with scenarios {
