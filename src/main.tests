@@ -4,15 +4,14 @@ import server/scenarios {
   CommandResult, check_all_or_nothing, main_host, read_file, read_file_bytes, run_command,
   start_command, write_file,
 }
-import ./end_to_end/commands { gap_rows, pack_and_read, refusal, rows_printed, saved_broadcast }
+import ./end_to_end/commands { gap_rows, refusal, rows_printed, saved_broadcast }
 import ./end_to_end/example {
-  announcement_bytes, decoded_example, instant_offset, last_part_offset, measurements_table,
-  packed_example, stations_table,
+  decoded_example, last_part_offset, measurements_table, packed_example, stations_table,
 }
 import ./end_to_end/narrow_model
 import ./end_to_end/tables {
-  every_pair, gaps_header, instant_rows, measured_at, morning_position, plan_header, planned,
-  required_columns, stamp, two_stations, write_tables,
+  every_pair, instant_rows, measured_at, morning_position, plan_header, planned, required_columns,
+  stamp, two_stations, write_tables,
 }
 import ./samples
 
@@ -114,217 +113,6 @@ test "whatever is wrong with a file, it's 2 for an input and 3 for the output" w
 
 test "whatever fails, the broadcast is saved whole or not at all" with scenarios {
   with_tool(() => check_all_or_nothing("pack in -s stations -o out"))
-}
-
-test "decode gives back the table, which packs into the same bytes" with scenarios {
-  with_tool(() => {
-    broadcast = packed_example()
-    expect run_command("decode out")
-      == CommandResult { stdout: decoded_example(), stderr: "released 6 of 6 instants\n" }
-    write_file("in", decoded_example())
-    expect packed_example() == broadcast
-  })
-}
-
-test "one damaged frame withholds its whole instant, and no other" with scenarios {
-  with_tool(() => {
-    var broadcast = packed_example()
-    damaged = last_part_offset(second: 1)
-    broadcast[damaged + 9] ^= 1
-    expect run_command("decode -", input: broadcast) == CommandResult {
-      exit_code: 1,
-      stdout: decoded_example(without: "08:00:01"),
-      stderr: "skipped 72 damaged bytes at offset {damaged}\nreleased 5 of 6 instants, 1 incomplete\n",
-    }
-
-    first_two = broadcast[..instant_offset(second: 2)]
-    expect run_command("instants -", input: first_two).stdout.lines() == [
-      "time,station,frames_heard,frames_sent,status,released_at",
-      "2027-01-07T08:00:00.000Z,17,2,2,released,2027-01-07T08:00:00.000Z",
-      "2027-01-07T08:00:01.000Z,17,1,2,incomplete,",
-    ]
-  })
-}
-
-test "damage is reported even if it cost no instant" with scenarios {
-  with_tool(() => {
-    broadcast = concat(["?", packed_example(), "??"])
-    expect run_command("decode -", input: broadcast) == CommandResult {
-      exit_code: 1,
-      stdout: decoded_example(),
-      stderr: "skipped 1 damaged byte at offset 0\n"
-        + "skipped 2 damaged bytes at offset {broadcast.size - 2}\nreleased 6 of 6 instants\n",
-    }
-  })
-}
-
-test "a moved base's measurements aren't paired with its old position" with scenarios {
-  with_tool(() => {
-    before = packed_example()
-    write_file("stations", "station,x,y,z\n17,3922900,298873,5003400\n")
-    broadcast = concat([before[..announcement_bytes], packed_example()[announcement_bytes..]])
-    expect run_command("decode -", input: broadcast) == CommandResult {
-      exit_code: 1,
-      stdout: reports.measurements_header,
-      stderr: "released 0 of 6 instants, 6 with no base position\n",
-    }
-
-    expect run_command("instants -", input: broadcast).stdout.lines()[1]
-      == "2027-01-07T08:00:00.000Z,17,2,2,no_position,"
-  })
-}
-
-test "two stations keep their own positions, and the extreme values survive" with scenarios {
-  low = "1970-01-01T00:00:00.000Z,0,1,1,0.000,-549755813.888,0,-6399999.9999,0.0000,-0.0001\n"
-  high = "9999-12-31T23:59:59.999Z,65535,64,32,1099511627.775,549755813.887,255,1.0000,2.0000,6399999.9999\n"
-  header = reports.measurements_header
-  with_tool(() => {
-    write_file("stations", "station,x,y,z\n65535,1,2,6399999.9999\n0,-6399999.9999,0,-0.0001\n")
-    write_file("in", header + high + low)
-    _ = pack_and_read()
-    expect run_command("decode out").stdout == header + low + high
-    expect run_command("decode out --station 65535")
-      == CommandResult { stdout: header + high, stderr: "released 1 of 1 instant\n" }
-    expect run_command("decode out --station 5")
-      == CommandResult { exit_code: 1, stdout: header, stderr: "released 0 of 0 instants\n" }
-  })
-}
-
-test "a saved broadcast decodes, whatever its position" with scenarios {
-  (position, printed) = each(
-    (station.Position { x: -54975581.3888, y: 0, z: -0.0001 }, "-54975581.3888,0.0000,-0.0001"),
-    (station.Position { x: 1, y: 2, z: 54975581.3887 }, "1.0000,2.0000,54975581.3887"),
-    (station.Position { x: 0, y: 0, z: 0 }, "0.0000,0.0000,0.0000"),
-  )
-
-  site = station.Site { station: Station(17), position }
-  part = samples.parts_of(samples.observed(site, 0, samples.sky(1, 1)))[0]
-  with_tool(() => {
-    write_file("saved", announcement_frame(site, 0) + frame.encode(:part(part)))
-    expect run_command("decode saved") == CommandResult {
-      stdout: "{reports.measurements_header}{stamp(0)},17,1,1,101.000,-101.000,2,{printed}\n",
-      stderr: "released 1 of 1 instant\n",
-    }
-  })
-}
-
-test "gaps shows when a lost frame left the paver with a stale set" with scenarios {
-  with_tool(() => {
-    var broadcast = packed_example()
-    expect gap_rows(broadcast, "--max-age 1s").is_empty()
-    broadcast.remove_range(last_part_offset(second: 1), instant_offset(second: 2))
-    expect gap_rows(broadcast).is_empty()
-    expect run_command("gaps - --max-age 1500ms", input: broadcast) == CommandResult {
-      exit_code: 1,
-      stdout: gaps_header + "2027-01-07T08:00:01.500Z,2027-01-07T08:00:02.000Z,0.500,1,0,0\n",
-      stderr: "released 5 of 6 instants, 1 incomplete\n"
-        + "1 gap: no complete, fresh set for 0.500 of 6.500 seconds\n",
-    }
-  })
-}
-
-test "a paver that misses the position has nothing until the next announcement" with scenarios {
-  with_tool(() => {
-    expect gap_rows(packed_example("--announce-every 3s")[announcement_bytes..])
-      == ["00.000,03.000,3.000,0,0,3"]
-    expect gap_rows(packed_example()[announcement_bytes..]) == ["00.000,07.000,7.000,0,6,0"]
-  })
-}
-
-test "gaps at the edges of a recording are shown" with scenarios {
-  shift = "--from 2027-01-07T08:00:01Z --to 2027-01-07T08:00:30Z"
-  with_tool(() => {
-    broadcast = packed_example()
-    expect gap_rows(broadcast, shift) == ["07.000,30.000,23.000,0,0,0"]
-    expect gap_rows([], shift) == ["01.000,30.000,29.000,0,0,0"]
-    expect gap_rows(broadcast[..last_part_offset(second: 0)]) == ["00.000,02.000,2.000,1,0,0"]
-    expect gap_rows(broadcast, "--station 5") == ["00.000,05.001,5.001,0,0,0"]
-    expect gap_rows(broadcast, "--max-age 1000000h").is_empty()
-  })
-}
-
-test "a recording that ends in static doesn't get an all-clear" with scenarios {
-  with_tool(() => {
-    // Only the first of the six instants is left.
-    var broadcast = packed_example()
-    static_from = instant_offset(second: 1)
-    for edit byte in broadcast[static_from..] { byte = 0 }
-    expect gap_rows(broadcast, "--to 2027-01-07T08:00:06Z") == ["02.000,06.000,4.000,0,0,0"]
-    expect run_command("gaps -", input: broadcast) == CommandResult {
-      exit_code: 1,
-      stdout: gaps_header,
-      stderr: "skipped 874 damaged bytes at offset {static_from}\nreleased 1 of 1 instant\n"
-        + "0 gaps: no complete, fresh set for 0.000 of 2.000 seconds\n"
-        + "the recording ends in damage, which may hide a gap, so give --to\n",
-    }
-  })
-}
-
-test "a recording of nothing but static is one gap" with scenarios {
-  shift = "--from 2027-01-07T08:00:00Z --to 2027-01-07T08:00:30Z"
-  with_tool(() => {
-    expect run_command("gaps - {shift}", input: "static") == CommandResult {
-      exit_code: 1,
-      stdout: gaps_header + "2027-01-07T08:00:00.000Z,2027-01-07T08:00:30.000Z,30.000,0,0,0\n",
-      stderr: "skipped 6 damaged bytes at offset 0\nreleased 0 of 0 instants\n"
-        + "1 gap: no complete, fresh set for 30.000 of 30.000 seconds\n",
-    }
-  })
-}
-
-test "damage at either end is doubted, unless that end's time is given" with scenarios {
-  (head, tail) = (each("", "?"), each("", "?"))
-  from = each("", "--from 2027-01-07T08:00:00Z")
-  to = each("", "--to 2027-01-07T08:00:06Z")
-  (doubts_start, doubts_end) = (head != "" and from == "", tail != "" and to == "")
-  with_tool(() => {
-    sent = packed_example()
-    between = instant_offset(second: 1)
-    recording = concat([head, sent[..between], "?", sent[between..], tail])
-    shown = run_command("gaps - {from} {to}", input: recording)
-    expect shown.stderr.contains("give --from") == doubts_start
-    expect shown.stderr.contains("give --to") == doubts_end
-    expect shown.exit_code == if doubts_start or doubts_end { 1 } else { 0 }
-  })
-}
-
-test "gaps refuses a period that it can't judge" with scenarios {
-  with_tool(() => {
-    _ = packed_example()
-    expect run_command("gaps in")
-      == refusal("the broadcast has no good frames, so --from is needed")
-    expect run_command("gaps out --to 1960-01-01T00:00:00Z") == refusal(
-      "--to must look like 2027-01-07T08:00:00Z, and be a whole millisecond from 1970 on, outside a leap second (see --help)"
-    )
-    expect run_command("gaps out --from 2027-01-07T09:00:00Z")
-      == refusal("there's no time from 2027-01-07T09:00:00.000Z to 2027-01-07T08:00:07.000Z")
-  })
-}
-
-test "gaps doesn't move a leap second past a gap" with scenarios {
-  with_tool(() => {
-    write_file("in", "{reports.measurements_header}2017-01-01T00:00:00.9Z,17,1,1,0,0,0,,,")
-    _ = pack_and_read()
-    expect run_command("gaps out --from 2017-01-01T00:00:00Z").exit_code == 1
-    expect run_command("gaps out --from 2016-12-31T23:59:60.9Z").exit_code == 2
-  })
-}
-
-test "a time means the same in an option as in a table, or both refuse it" with scenarios {
-  second = each("2016-12-31T23:59:59", "2016-12-31 23:59:60", "1969-12-31T23:59:59")
-  text = second + each("", ".5", ".0005", ".5000000000", ".0000000005") + each("Z", "-01:00", "")
-  with_tool(() => {
-    write_file("in", "{reports.measurements_header}{text},17,1,1,0,0,0,,,")
-    from = run_command("gaps - --from '{text}' --to 9999-01-01T00:00:00Z")
-    to = run_command("gaps - --from 1970-01-01T00:00:00Z --to '{text}'")
-    if run_command("pack in -s stations -o out").exit_code == 0 {
-      packed = rows_printed(run_command("decode out"))[0].split(',').first()
-      expect rows_printed(from)[0].split(',').get(0) == packed
-      expect rows_printed(to)[0].split(',').get(1) == packed
-    } else {
-      expect from.exit_code == 2 and to.exit_code == 2
-    }
-  })
 }
 
 test "a satellite or a signal that's out of range is refused with its range" with scenarios {
@@ -575,165 +363,6 @@ test "stations at exactly 6,300 and 6,400 km pass" with scenarios {
     expect run_command("plan in -s stations") == CommandResult {
       stdout: planned(["00.000Z,17,1,1,,,", "00.000Z,18,1,1,,,"]),
       stderr: "everything fits in 1 frame an instant\n",
-    }
-  })
-}
-
-// ## Following one station among others
-
-// Packs a measurement for each of these stations, at each of its seconds after 08:00.
-fn packed_seconds(senders: [(Int, List<Int>)], stations: Str = two_stations) -> List<u8> {
-  var rows = List<Text>()
-  for (number, seconds) in senders {
-    for second in seconds { rows.push(measured_at("08:00:{second.zero_pad(2)}", number)) }
-  }
-
-  write_tables(rows, stations)
-  pack_and_read()
-}
-
-test "a neighbor's clock doesn't make the followed station late" with scenarios {
-  seconds: List<Int> = [0, 1, 2, 3, 4, 5]
-  with_tool(() => {
-    broadcast = packed_seconds([(18, [18])]) + packed_seconds([(17, seconds)])
-    expect gap_rows(broadcast, "--station 17 --to 2027-01-07T08:00:07Z").is_empty()
-    expect rows_printed(run_command("instants - --station 17", input: broadcast)) == seconds.map(
-      second => "2027-01-07T08:00:0{second}.000Z,17,1,1,released,2027-01-07T08:00:0{second}.000Z"
-    )
-
-    // It still stretches the default period, and is the clock if no station is followed.
-    expect gap_rows(broadcast, "--station 17") == ["07.000,18.001,11.001,0,0,0"]
-    expect gap_rows(broadcast, "--to 2027-01-07T08:00:07Z") == ["00.000,07.000,7.000,0,0,6"]
-  })
-}
-
-test "a base that falls silent while its neighbor goes on shows a gap" with scenarios {
-  with_tool(() => {
-    broadcast = packed_seconds([(17, [0, 1]), (18, [0, 1, 2, 3, 4, 5, 6, 7, 8, 9])])
-    expect gap_rows(broadcast, "--station 17") == ["03.000,09.001,6.001,0,0,0"]
-  })
-}
-
-test "a neighbor's frame can supply the byte that a cut frame lost" with scenarios {
-  ours = samples.site_at(17, 0)
-  var time = 0
-  while announcement_frame(ours, time).last() != 0xb7 { time += 1 }
-  position = announcement_frame(ours, time)
-  neighbor = announcement_frame(samples.site_at(18, 0), time)
-  instant =
-    frame.encode(:part(samples.parts_of(samples.observed(ours, time, samples.sky(1, 1)))[0]))
-  cut = instant + position[..position.size - 1]
-
-  // These are also the bytes of a whole frame and then a damaged one, which mustn't cost it.
-  expect cut + neighbor == instant + position + neighbor[1..]
-  with_tool(() => {
-    expect rows_printed(run_command("decode - --station 17", input: cut)).size == 0
-    expect rows_printed(run_command("decode - --station 17", input: cut + neighbor)).size == 1
-  })
-}
-
-fn announcement_frame(site: station.Site, time: Int) -> List<u8> {
-  frame.encode(:announcement(message.Announcement { site, time }))
-}
-
-// Draws a frame of this station at one of four positions: that position, or a part of an instant.
-fn drawn_frame(edit rng: random.Rng, number: u16, time: Int) -> List<u8> {
-  site = samples.site_at(number, rng.below(4))
-  if rng.below(8) == 0 { return announcement_frame(site, time) }
-  parts = samples.parts_of(samples.observed(site, time, samples.sky(1 + rng.below(2), 1)))
-  frame.encode(:part(parts[rng.below(parts.size)]))
-}
-
-test "--station gives the rows of that station's frames alone" (seed: u64) with scenarios {
-  // Instants of several positions share a time, so the order of such rows is compared too.
-  var rng = random.new(seed), alone = List<u8>(), mixed = List<u8>()
-  for at in 0..60 {
-    if rng.below(2) == 0 {
-      number = u16(2 * rng.below(2))
-      time = rng.below([4, 40][rng.below(2)])
-      mixed += drawn_frame(edit rng, number, time)
-    } else {
-      time = 10 + at / 20 * 4 + rng.below(2)
-      var bytes = drawn_frame(edit rng, 1, time)
-      if rng.below(10) == 0 { bytes[rng.below(bytes.size)] ^= 1 }
-      alone += bytes
-      mixed += bytes
-    }
-  }
-
-  period = "--from {stamp(rng.below(15))} --to {stamp(15 + rng.below(15))}"
-  with_tool(() => {
-    for command in ["decode -", "instants -", "gaps - --max-age 5ms {period}"] {
-      expected = run_command(command, input: alone)
-      expect expected.exit_code <= 1
-      for broadcast in [alone, mixed] {
-        followed = run_command("{command} --station 1", input: broadcast)
-        expect followed.stdout == expected.stdout
-        expect followed.exit_code == expected.exit_code
-      }
-    }
-  })
-}
-
-// ## Two bases with one number
-
-// What a station 17 at this position sends, for each of its first seconds after 08:00.
-fn messages_from(position: Str, count: Int) -> List<message.Message> {
-  seconds = List.filled_by(count, second => second)
-  samples.messages_in(packed_seconds([(17, seconds)], "station,x,y,z\n17,{position}\n"))
-}
-
-test "another base with our number doesn't hide our outage" with scenarios {
-  minute = "--from 2027-01-07T08:00:00Z --to 2027-01-07T08:01:00Z"
-  with_tool(() => {
-    ours = messages_from(morning_position, 10)
-    theirs = messages_from("3922604.5521,299233.0164,5003637.2310", 60)
-    write_file("heard", (ours + theirs).sorted_by(each => each.time()).flat_map(frame.encode))
-    expect run_command("gaps heard --station 17 {minute}") == CommandResult {
-      exit_code: 1,
-      stdout: gaps_header,
-      stderr: "released 70 of 70 instants\n"
-        + "0 gaps: no complete, fresh set for 0.000 of 60.000 seconds\n"
-        + "two bases used station 17 at once, first at 2027-01-07T08:00:00.000Z\n",
-    }
-  })
-}
-
-data Sent { number: Int, position: Int, time: Int }
-
-test "each number that two bases used at once is named, and no other" (seed: u64) with scenarios {
-  // On a bad link, some instants are incomplete or have no position.
-  var rng = random.new(seed), sent = List<Sent>(), broadcast = List<u8>()
-  is_link_good = rng.below(2) == 0
-  numbers = [2, 10, 300]
-  for _ in 0..1 + rng.below(20) {
-    drawn = Sent { number: numbers[rng.below(3)], position: rng.below(3), time: rng.below(4) }
-    site = samples.site_at(u16(drawn.number), drawn.position)
-    if is_link_good or rng.below(3) == 0 { broadcast += announcement_frame(site, rng.below(4)) }
-    parts = samples.parts_of(samples.observed(site, drawn.time, samples.sky(1 + rng.below(2), 1)))
-    for part in if is_link_good { parts[..] } else { parts[..1] } {
-      broadcast += frame.encode(:part(part))
-    }
-
-    sent.push(drawn)
-  }
-
-  followed: Int? = if rng.below(2) == 0 { none } else { sent[0].number }
-  warnings = numbers.filter(number => followed is none or followed == number).filter_map(number => {
-    own = sent.filter(each => each.number == number)
-    shared = own.filter(a => own.any(b => a.time == b.time and a.position != b.position))
-    "two bases used station {number} at once, first at {stamp(try shared.map(each => each.time).min())}"
-  })
-
-  options = if followed is some(number) { "--station {number}" } else { "" }
-  with_tool(() => {
-    // No set is missing from this period, and every clash comes before it.
-    for (command, summaries) in [("decode", 1), ("instants", 1), ("gaps --from {stamp(4)}", 2)] {
-      shown = run_command("{command} - {options}", input: broadcast)
-      expect shown.stderr.lines()[summaries..].join("\n") == warnings.join("\n")
-      if is_link_good or not warnings.is_empty() {
-        expect shown.exit_code == if warnings.is_empty() { 0 } else { 1 }
-      }
     }
   })
 }

@@ -57,3 +57,7 @@ pub fn parts_of(observation: Observation, frame_bytes: Int = 50) -> List<message
     packer.pack([observation], packer.Settings { radio, priority: [], announce_every: 1s })
   messages_in(broadcast.bytes).filter_map(heard => if heard is :part(part) { part } else { none })
 }
+
+pub fn announcement_frame(site: Site, time: Int) -> List<u8> {
+  frame.encode(:announcement(message.Announcement { site, time }))
+}
