@@ -2,8 +2,8 @@
 part proofs/choice
 
 import ./measurement { Cell, Measurement, Satellite, Signal, are_in_order }
-import ./packer { Settings }
 import ./plan { rank_of }
+import ./settings { Settings }
 
 // What an instant leaves out, and why. Each list is in rising order.
 pub data Omitted {

@@ -1,7 +1,7 @@
 // Remembers what each station's earlier instants did, for as long as --hold lasts.
 import ./choice { Recent }
 import ./measurement { Satellite, Signal }
-import ./packer { Packing }
+import ./packing { Packing }
 import ./station { Station }
 import ./times { Time }
 

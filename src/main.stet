@@ -13,6 +13,7 @@ import ./packer { Broadcast, Observation }
 import ./plan { FrameBytes, Radio }
 import ./playback { Playback }
 import ./reports
+import ./settings { Settings }
 import ./station { Station }
 import ./times
 
@@ -141,7 +142,7 @@ fn pack_tables(measurements: cli.FileOrDash, options: Pack) -> (List<Observation
   }
 
   radio = Radio { frame_bytes: options.frame_bytes, max_frames: options.max_frames }
-  settings = packer.Settings {
+  settings = Settings {
     radio,
     priority: options.priority,
     announce_every: options.announce_every,
@@ -158,7 +159,7 @@ fn pack_tables(measurements: cli.FileOrDash, options: Pack) -> (List<Observation
   (observations, broadcast)
 }
 
-fn why_refused(reason: packer.Reason, settings: packer.Settings) -> Text {
+fn why_refused(reason: packer.Reason, settings: Settings) -> Text {
   if settings.min_satellites is none {
     return "even the best signal doesn't fit, so raise --frame-bytes or --max-frames"
   }

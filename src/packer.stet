@@ -1,24 +1,17 @@
 // Turns the bases' measurements into a broadcast.
 import crc
 import ./arrivals
-import ./choice { Choice, Omitted }
+import ./choice { Choice }
 import ./frame
 import ./grid
 import ./holds { Holds }
-import ./measurement { Measurement, MeasurementSet, SatelliteCount, Signal }
+import ./measurement { Measurement, MeasurementSet, Signal }
 import ./message { Announcement, Batch, FrameCount, Instant, Message, Part, Slot }
+import ./packing { Packing, Summary, part_messages }
 import ./plan { Radio }
+import ./settings { Settings }
 import ./station { Site }
 import ./times { Time }
-
-pub data Settings {
-  radio: Radio,
-  priority: List<Signal>,
-  announce_every: Duration,
-  min_satellites: SatelliteCount? = none,  // With none, no satellite may be left out.
-  hold: Duration? = none,
-  send_twice: Bool = false,
-}
 
 // What one base measured at one time.
 pub data Observation { site: Site, time: Time, measurements: MeasurementSet }
@@ -45,26 +38,6 @@ pub data Broadcast {
   instants: List<Summary> = [],  // One for each observation, in order.
   packings: ProofOnly<List<Packing>> = proof_only([]),
 }
-
-// What the user is told of one instant. Its frames don't include an announcement or the copies.
-pub data Summary { frame_count: FrameCount, copy_count: Int, omitted: Omitted }
-
-pub fn Summary.loses_nothing(self, send_twice: Bool) -> Bool {
-  @omitted.is_empty() and not @lacks_copies(send_twice)
-}
-
-pub fn Summary.lacks_copies(self, send_twice: Bool) -> Bool {
-  send_twice and @copy_count < @frame_count
-}
-
-// How one observation is sent.
-pub data Packing {
-  announcement: Announcement?,
-  batch: Batch,
-  parts: List<List<Measurement>>,
-  copy_count: Int,  // How many of the first parts are sent again, after the last.
-  omitted: Omitted,
-} where parts.size == batch.frame_count and 0 <= copy_count <= parts.size
 
 // The observations are sent in the order given, which should be that of their times.
 pub fn pack(observations: [Observation], settings: Settings) -> Broadcast fails Refused {
@@ -145,44 +118,18 @@ pub spec fn are_packings_of(
   settings: Settings,
 ) -> Bool {
   packings.size == observations.size and every at, observation in observations {
-    packings[at].carries(observation, settings) and announces(packings[..at + 1], observation.site)
+    carries(packings[at], observation, settings) and announces(packings[..at + 1], observation.site)
   }
 }
 
-// Whether it has the observation's chosen measurements, under its own base and time.
-pub spec fn Packing.carries(self, observation: Observation, settings: Settings) -> Bool {
+// Whether the packing has the observation's chosen measurements, under its own base and time.
+pub spec fn carries(packing: Packing, observation: Observation, settings: Settings) -> Bool {
   Observation { site, time, measurements } = observation
-  site.is_at(@batch.instant.base)
-    and @batch.instant.time == time
-    and (@announcement is none or @announcement == Announcement { site, time })
-    and @chosen().is_sound(measurements.items, settings)
-    and @has_due_copies(settings)
-}
-
-// Whether it keeps to the radio's limit, copies and all, and no other copy that was asked for
-// would.
-spec fn Packing.has_due_copies(self, settings: Settings) -> Bool {
-  on_air = @instant_messages().size
-  on_air <= settings.radio.max_frames
-    and if settings.send_twice {
-      on_air == 2 * @parts.size or on_air == settings.radio.max_frames
-    } else {
-      on_air == @parts.size
-    }
-}
-
-// Whether every measurement goes on the air, and every frame twice if that's asked for.
-pub spec fn Packing.sends_all(self, measurements: [Measurement], twice: Bool) -> Bool {
-  opaque
-  originals = part_messages(@batch, @parts)
-  (every each in measurements { @chosen().sent().has(each) })
-    and if twice { @instant_messages() == originals + originals }
-}
-
-pub spec fn Packing.chosen(self) -> Choice { Choice { parts: @parts, omitted: @omitted } }
-
-pub fn Packing.summary(self) -> Summary {
-  Summary { frame_count: @batch.frame_count, copy_count: @copy_count, omitted: @omitted }
+  site.is_at(packing.batch.instant.base)
+    and packing.batch.instant.time == time
+    and (packing.announcement is none or packing.announcement == Announcement { site, time })
+    and packing.chosen().is_sound(measurements.items, settings)
+    and packing.has_due_copies(settings)
 }
 
 // Whether each instant holds signals and ranks satellites as its station's earlier ones call for.
@@ -256,7 +203,7 @@ pub proof fn no_signal_returns_early(
 
   if pack(observations, settings) returns broadcast {
     packings = broadcast.packings
-    prove packings[earlier].carries(then, settings) and packings[later].carries(now, settings)
+    prove carries(packings[earlier], then, settings) and carries(packings[later], now, settings)
     prove holds.sent_by(now.site.station, packings[..later]).has(packings[earlier])
 
     choice.waiting_signal_stays_out(
@@ -322,22 +269,6 @@ pub proof fn lists_just_the_packings(packings: [Packing]) {
       }
     }
   }
-}
-
-spec fn Packing.announcement_messages(self) -> List<Message> {
-  if @announcement is some(announcement) { [:announcement(announcement)] } else { [] }
-}
-
-spec fn Packing.instant_messages(self) -> List<Message> {
-  originals = part_messages(@batch, @parts)
-  originals + originals[..@copy_count]
-}
-
-spec fn part_messages(batch: Batch, parts: [List<Measurement>]) -> List<Message> {
-  require parts.size == batch.frame_count
-
-  range_list(0, parts.size)
-    .map(index => Message.part(Part { slot: Slot { batch, index }, measurements: parts[index] }))
 }
 
 fn Broadcast.send(edit self, packing: Packing, radio: Radio) {

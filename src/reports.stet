@@ -1,7 +1,8 @@
 // The CSV tables and summaries that the commands print. No cell can need quotes.
 import ./gaps { MaxAge, Span }
 import ./measurement { Measurement, Signal }
-import ./packer { Broadcast, Observation, Summary }
+import ./packer { Broadcast, Observation }
+import ./packing { Summary }
 import ./playback { Playback }
 import ./receiver { Outcome, Release }
 import ./times

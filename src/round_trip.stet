@@ -3,8 +3,10 @@ import ./arrivals
 import ./choice { Choice }
 import ./frame
 import ./message { Instant, Message, Part, Slot }
-import ./packer { Observation, Packing, Settings, Summary }
+import ./packer { Observation }
+import ./packing { Packing, Summary }
 import ./receiver { Release }
+import ./settings { Settings }
 import ./station
 
 // With nothing lost, no damage is reported, and every observation becomes usable.

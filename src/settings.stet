@@ -1,0 +1,12 @@
+// What the user asks of a run of `pack`.
+import ./measurement { SatelliteCount, Signal }
+import ./plan { Radio }
+
+pub data Settings {
+  radio: Radio,
+  priority: List<Signal>,
+  announce_every: Duration,
+  min_satellites: SatelliteCount? = none,  // With none, no satellite may be left out.
+  hold: Duration? = none,
+  send_twice: Bool = false,
+}
