@@ -96,7 +96,7 @@ fn pack(measurements: cli.FileOrDash, options: Pack, output: Output) -> u8 fails
     fail :output_lost("{e}")
   }
 
-  io.print_error(reports.pack_summary(broadcast, options.send_twice))
+  io.print_error(reports.pack_summary(broadcast))
   0
 }
 
@@ -117,8 +117,8 @@ fn show_plan(measurements: cli.FileOrDash, options: Pack) -> u8 fails Failure {
   needed =
     observations.map(each => plan.frames_needed(each.measurements.items, options.frame_bytes))
   print(reports.plan_table(observations, broadcast.instants, needed))
-  io.print_error(reports.plan_summary(broadcast.instants, needed, options.send_twice))
-  if broadcast.instants.all(each => each.loses_nothing(options.send_twice)) { 0 } else { 1 }
+  io.print_error(reports.plan_summary(broadcast.instants, needed))
+  if broadcast.instants.all(each => each.loses_nothing()) { 0 } else { 1 }
 }
 
 fn pack_tables(measurements: cli.FileOrDash, options: Pack) -> (List<Observation>, Broadcast)

@@ -61,7 +61,7 @@ pub fn pack(observations: [Observation], settings: Settings) -> Broadcast fails 
   // An instant's summary hides no loss.
   claim if succeeds {
     every at, shown in result.instants {
-      if shown.loses_nothing(settings.send_twice) {
+      if shown.loses_nothing() {
         result.packings[at].sends_all(observations[at].measurements.items, settings.send_twice)
       }
     }
@@ -103,8 +103,9 @@ pub fn pack(observations: [Observation], settings: Settings) -> Broadcast fails 
     Choice { parts, omitted } = take chosen
     instant = Instant { base: site.base(), time }
     batch = Batch { instant, tag: tag_of(parts), frame_count: parts.size }
-    copy_count = copies_for(batch.frame_count, settings)
-    packing = Packing { announcement, batch, parts, copy_count, omitted }
+    copies_wanted = if settings.send_twice { batch.frame_count } else { 0 }
+    copy_count = min(copies_wanted, room_for_copies(batch.frame_count, settings.radio))
+    packing = Packing { announcement, batch, parts, copy_count, copies_wanted, omitted }
     prove heeds(packing.chosen(), broadcast.packings, observations[at], settings)
     history.record(packing)
     broadcast.send(packing, settings.radio)
@@ -151,9 +152,7 @@ fn is_announcement_due(last: Time?, now: Time, interval: Duration) -> Bool {
 }
 
 // A copy takes the radio as long as any other frame, so copies only get the room that's left.
-fn copies_for(frame_count: FrameCount, settings: Settings) -> Int {
-  if settings.send_twice { min(frame_count, settings.radio.max_frames - frame_count) } else { 0 }
-}
+fn room_for_copies(frame_count: FrameCount, radio: Radio) -> Int { radio.max_frames - frame_count }
 
 fn frames_for(packing: Packing, radio: Radio) -> List<List<u8>> {
   proved require plan.is_within_limits(packing.parts, radio)

@@ -40,8 +40,7 @@ test "the frames hold the measurements, whatever order they came in" (
 
 test "dropped signals are counted by instant" {
   observations = [1, 2, 3, 3].map(signals => observed(site_at(1, 10), 0, sky(2, signals)))
-  expect reports.pack_summary(pack(observations, settings_for(50, 2)), send_twice: false)
-      .lines()[1..]
+  expect reports.pack_summary(pack(observations, settings_for(50, 2))).lines()[1..]
     == ["dropped signal 2 from 3 of 4 instants", "dropped signal 3 from 2 of 4 instants"]
 }
 

@@ -64,11 +64,11 @@ type Seconds = Decimal(3)
 
 fn seconds(span: Span) -> Seconds { Seconds.units(span.to - span.from) }
 
-pub fn pack_summary(broadcast: Broadcast, send_twice: Bool) -> Text {
+pub fn pack_summary(broadcast: Broadcast) -> Text {
   instants = broadcast.instants.size.with_noun("instant", "instants")
   frames = broadcast.frame_count.with_commas()
   total = "packed {instants} into {frames} frames, {broadcast.bytes.size.with_commas()} bytes"
-  ([total] + loss_lines(broadcast.instants, send_twice)).join("\n")
+  ([total] + loss_lines(broadcast.instants)).join("\n")
 }
 
 pub fn plan_table(observations: [Observation], sent: [Summary], frames_needed: [Int]) -> Text {
@@ -76,7 +76,7 @@ pub fn plan_table(observations: [Observation], sent: [Summary], frames_needed: [
 
   var rows = "time,station,frames,frames_needed,dropped_signals,held_signals,dropped_satellites\n"
   for at, Observation { site, time, .. } in observations {
-    Summary { frame_count, copy_count, omitted } = sent[at]
+    Summary { frame_count, copy_count, omitted, .. } = sent[at]
     rows.add("{times.format(time)},{site.station},{frame_count + copy_count},{frames_needed[at]},")
     rows.add("{spaced(omitted.crowded_out)},{spaced(omitted.held)},{spaced(omitted.satellites)}\n")
   }
@@ -86,14 +86,17 @@ pub fn plan_table(observations: [Observation], sent: [Summary], frames_needed: [
 
 fn spaced<T: Shown>(numbers: [T]) -> Text { numbers.map(each => "{each}").join(" ") }
 
-pub fn plan_summary(sent: [Summary], frames_needed: [Int], send_twice: Bool) -> Text {
+pub fn plan_summary(sent: [Summary], frames_needed: [Int]) -> Text {
   most = frames_needed.max() else panic("a table with no rows is refused")
   var advice = "everything fits in {most.with_noun("frame", "frames")} an instant"
-  if send_twice { advice.add(", or {(2 * most).with_commas()} sent twice") }
-  (loss_lines(sent, send_twice) + [advice]).join("\n")
+  if sent.any(each => each.copies_wanted > 0) {
+    advice.add(", or {(2 * most).with_commas()} sent twice")
+  }
+
+  (loss_lines(sent) + [advice]).join("\n")
 }
 
-fn loss_lines(sent: [Summary], send_twice: Bool) -> List<Text> {
+fn loss_lines(sent: [Summary]) -> List<Text> {
   var drops = Map<Signal, Int>()
   for Summary { omitted, .. } in sent {
     for signal in omitted.crowded_out { drops.increment(signal) }
@@ -110,7 +113,7 @@ fn loss_lines(sent: [Summary], send_twice: Bool) -> List<Text> {
     lines.push("dropped satellites from {thinned.with_commas()} of {instants}")
   }
 
-  cut_short = sent.count(each => each.lacks_copies(send_twice))
+  cut_short = sent.count(each => each.lacks_copies())
   if cut_short > 0 {
     lines.push(
       "--max-frames left no room to copy every frame in {cut_short.with_commas()} of {instants}"
