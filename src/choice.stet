@@ -18,6 +18,12 @@ pub fn Omitted.is_empty(self) -> Bool {
 
 pub data Choice { parts: List<List<Measurement>>, omitted: Omitted }
 
+// Why too little of an instant can be sent.
+pub type Shortage =
+  | too_large  // Even its best signal doesn't fit, and no satellite may be left out.
+  | too_little_room(satellites: Int)  // Its best signal only fits for fewer than were asked for.
+  | too_few_satellites(left: Int)  // The others only have signals that are crowded out or held.
+
 // Returns how many satellites are left, if any is lost altogether and that leaves too few.
 pub fn Choice.too_few_left(self, measurements: [Measurement], settings: Settings) -> Int? {
   claim (result is none) == @has_enough_satellites(measurements, settings)
@@ -37,13 +43,16 @@ pub data Recent {
   satellites: List<Satellite> = [],  // Those that the previous instant sent anything for.
 }
 
-// Returns none if even the best signal doesn't fit, for as few satellites as the settings allow.
-pub fn choose(measurements: [Measurement], settings: Settings, recent: Recent) -> Choice? {
+// Fails if even the best signal doesn't fit, for as few satellites as the settings allow.
+pub fn choose(measurements: [Measurement], settings: Settings, recent: Recent) -> Choice
+    fails Shortage {
   proved require are_in_order(measurements)
-  claim if result is some(chosen) {
-    chosen.is_sound(measurements, settings) and chosen.heeds(recent, measurements, settings)
-  } else {
-    is_too_large(measurements, settings)
+  claim if succeeds {
+    result.is_sound(measurements, settings) and result.heeds(recent, measurements, settings)
+  }
+
+  claim if fails shortage {
+    shortage is :too_large | :too_little_room(_) and is_too_large(measurements, settings)
   }
 
   claim never panics
@@ -105,24 +114,24 @@ fn first_waiting(measurements: [Measurement], priority: [Signal], waiting: [Sign
 }
 
 // Sends the best signal alone, for as many satellites as fit.
-fn with_fewer_satellites(
-  measurements: [Measurement],
-  settings: Settings,
-  recent: Recent,
-) -> Choice? {
+fn with_fewer_satellites(measurements: [Measurement], settings: Settings, recent: Recent) -> Choice
+    fails Shortage {
   proved require are_in_order(measurements)
   proved require plan.omits_nothing_that_fits([], measurements, settings.radio, settings.priority)
-  claim if result is some(chosen) {
-    chosen.is_sound(measurements, settings) and chosen.heeds(recent, measurements, settings)
-  } else {
-    is_too_large(measurements, settings)
+  claim if succeeds {
+    result.is_sound(measurements, settings) and result.heeds(recent, measurements, settings)
   }
 
+  claim if fails shortage {
+    shortage is :too_large | :too_little_room(_) and is_too_large(measurements, settings)
+  }
+
+  fewest = settings.min_satellites else fail Shortage.too_large
   room = plan.satellites_that_fit(settings.radio)
   proof no_more_satellites_fit(settings.radio)
-  if room < try settings.min_satellites { return none }
+  if room < fewest { fail Shortage.too_little_room(room) }
 
-  best = try best_signal(measurements, settings.priority)
+  best = best_signal(measurements, settings.priority) else fail Shortage.too_large
   proof nothing_fits(best, measurements, settings)
   (kept, satellites) =
     keep_satellites(measurements.filter(each => each.cell.signal == best), room, recent.satellites)

@@ -151,27 +151,8 @@ fn pack_tables(measurements: cli.FileOrDash, options: Pack) -> (List<Observation
     send_twice: options.send_twice,
   }
 
-  broadcast = packer.pack(observations, settings) catch e {
-    why = why_refused(e.reason, settings)
-    fail :refused("station {e.site.station} at {times.format(e.time)}: {why}")
-  }
-
+  broadcast = packer.pack(observations, settings) catch e { fail :refused(reports.refusal(e)) }
   (observations, broadcast)
-}
-
-fn why_refused(reason: packer.Reason, settings: Settings) -> Text {
-  if settings.min_satellites is none {
-    return "even the best signal doesn't fit, so raise --frame-bytes or --max-frames"
-  }
-
-  (cause, count) = match reason {
-    :too_large => ("the best signal fits for", plan.satellites_that_fit(settings.radio))
-    :too_few_satellites(left) =>
-      ("dropping the signals that are crowded out or held would leave", left)
-  }
-
-  satellites = count.with_noun("satellite", "satellites")
-  "{cause} only {satellites}, so raise --frame-bytes or --max-frames, or lower --min-satellites"
 }
 
 fn decode(broadcast: [u8], options: Decode) -> u8 fails Failure {

@@ -3,7 +3,7 @@ part proofs/packer
 
 import crc
 import ./arrivals
-import ./choice { Choice }
+import ./choice { Choice, Shortage }
 import ./frame
 import ./grid
 import ./holds { Holds }
@@ -28,11 +28,7 @@ pub spec fn are_unambiguous(observations: [Observation]) -> Bool {
 }
 
 // An observation of which too little can be sent.
-pub data Refused { site: Site, time: Time, reason: Reason }
-
-pub type Reason =
-  | too_large  // Even its best signal doesn't fit, for as few satellites as the settings allow.
-  | too_few_satellites(left: Int)  // The others only have signals that are crowded out or held.
+pub data Refused { site: Site, time: Time, reason: Shortage }
 
 pub data Broadcast {
   bytes: List<u8> = [],
@@ -71,7 +67,7 @@ pub fn pack(observations: [Observation], settings: Settings) -> Broadcast fails 
   claim if fails refused {
     any at, each in observations {
       refused.site == each.site and refused.time == each.time and match refused.reason {
-        :too_large => choice.is_too_large(each.measurements.items, settings)
+        :too_large | :too_little_room(_) => choice.is_too_large(each.measurements.items, settings)
         :too_few_satellites(left) => leaves_too_few(left, observations[..at], each, settings)
       }
     }
@@ -87,8 +83,10 @@ pub fn pack(observations: [Observation], settings: Settings) -> Broadcast fails 
     invariant every known, _ in announced_at { announces(broadcast.packings, known) }
 
     recent = history.recent(site.station, time)
-    chosen = choice.choose(measurements.items, settings, recent)
-      else fail Refused { site, time, reason: :too_large }
+    chosen = choice.choose(measurements.items, settings, recent) catch reason {
+      fail Refused { site, time, reason }
+    }
+
     if chosen.too_few_left(measurements.items, settings) is some(left) {
       prove leaves_too_few(left, observations[..at], observations[at], settings)
       fail Refused { site, time, reason: :too_few_satellites(left) }

@@ -1,7 +1,7 @@
 // The CSV tables and summaries that the commands print. No cell can need quotes.
 import ./gaps { MaxAge, Span }
 import ./measurement { Measurement, Signal }
-import ./packer { Broadcast, Observation }
+import ./packer { Broadcast, Observation, Refused }
 import ./packing { Summary }
 import ./playback { Playback }
 import ./receiver { Outcome, Release }
@@ -69,6 +69,22 @@ pub fn pack_summary(broadcast: Broadcast) -> Text {
   frames = broadcast.frame_count.with_commas()
   total = "packed {instants} into {frames} frames, {broadcast.bytes.size.with_commas()} bytes"
   ([total] + loss_lines(broadcast.instants)).join("\n")
+}
+
+pub fn refusal(refused: Refused) -> Text {
+  why = match refused.reason {
+    :too_large => "even the best signal doesn't fit, so raise --frame-bytes or --max-frames"
+    :too_little_room(satellites) => too_few("the best signal fits for", satellites)
+    :too_few_satellites(left) =>
+      too_few("dropping the signals that are crowded out or held would leave", left)
+  }
+
+  "station {refused.site.station} at {times.format(refused.time)}: {why}"
+}
+
+fn too_few(cause: Str, count: Int) -> Text {
+  satellites = count.with_noun("satellite", "satellites")
+  "{cause} only {satellites}, so raise --frame-bytes or --max-frames, or lower --min-satellites"
 }
 
 pub fn plan_table(observations: [Observation], sent: [Summary], frames_needed: [Int]) -> Text {
