@@ -1,14 +1,13 @@
 // Finds the station numbers that two bases used at once.
 import ./arrivals
 import ./message { Instant, Message }
-import ./playback
 import ./receiver { Outcome }
 import ./station { Station }
 import ./times { Time }
 
 // Returns the first time for each such number.
 pub fn find(outcomes: [Outcome], heard: ProofOnly<List<Message>>) -> Map<Station, Time> {
-  proved require playback.are_outcomes_of(outcomes, heard)
+  proved require receiver.are_outcomes_of(outcomes, heard)
   claim are_first_clashes(result, heard)
   claim result.is_empty() != arrivals.has_clash(heard)
 
@@ -44,7 +43,7 @@ pub fn find(outcomes: [Outcome], heard: ProofOnly<List<Message>>) -> Map<Station
 
 // ## What the claims mean
 
-spec fn are_first_clashes(first_at: Map<Station, Time>, heard: [Message]) -> Bool {
+pub spec fn are_first_clashes(first_at: Map<Station, Time>, heard: [Message]) -> Bool {
   opaque
   (every sender, time in first_at { arrivals.clash_at(heard, sender, time) })
     and every sender: Station {
@@ -70,6 +69,6 @@ spec fn repeats(outcomes: [Outcome], sender: Station, time: Time) -> Bool {
 
 // The outcomes are sorted by time and then station, so those that share both are side by side.
 proof fn repeats_are_clashes(outcomes: [Outcome], heard: [Message], sender: Station, time: Time) {
-  require playback.are_outcomes_of(outcomes, heard)
+  require receiver.are_outcomes_of(outcomes, heard)
   claim repeats(outcomes, sender, time) == arrivals.clash_at(heard, sender, time)
 }

@@ -3,12 +3,12 @@ import cli
 import io
 import system
 import ./arrivals
-import ./clashes
+import ./coverage { Period }
 import ./frame
 import ./gaps { Span }
 import ./inputs
 import ./measurement { SatelliteCount, Signal }
-import ./message { FrameCount, Message }
+import ./message { FrameCount }
 import ./packer { Broadcast, Observation }
 import ./plan { FrameBytes, Radio }
 import ./playback { Playback }
@@ -16,6 +16,7 @@ import ./reports
 import ./settings { Settings }
 import ./station { Station }
 import ./times
+import ./receiver
 
 // Packs a base station's measurements into radio frames, and decodes saved broadcasts.
 type Command =
@@ -166,17 +167,19 @@ fn decode(broadcast: [u8], options: Decode) -> u8 fails Failure {
   print(reports.measurements_header)
   played =
     playback.play(broadcast, options.station, release => print(reports.measurement_rows(release)))
-  summarize(played, proof_only(heard))
+  io.print_error(reports.playback_summary(played))
+  if played.is_clean() { 0 } else { 1 }
 }
 
 fn list_instants(broadcast: [u8], options: Decode) -> u8 fails Failure {
   spec heard = playback.followed_messages(frame.messages_in(broadcast), options.station)
-  claim before reports.instants_table(outcomes) { playback.are_outcomes_of(outcomes, heard) }
+  claim before reports.instants_table(outcomes) { receiver.are_outcomes_of(outcomes, heard) }
   claim if succeeds and arrivals.has_clash(heard) { result == 1 }
 
   played = playback.play(broadcast, options.station, _ => {})
   print(reports.instants_table(played.outcomes))
-  summarize(played, proof_only(heard))
+  io.print_error(reports.playback_summary(played))
+  if played.is_clean() { 0 } else { 1 }
 }
 
 fn show_gaps(broadcast: [u8], options: Gaps) -> u8 fails Failure {
@@ -209,74 +212,30 @@ fn show_gaps(broadcast: [u8], options: Gaps) -> u8 fails Failure {
 
   max_age_ms = options.max_age.ms()
   played = playback.play(broadcast, options.station, _ => {})
-  recorded = played.period(max_age_ms)
-  period = Span {
-    from: period_edge("--from", options.from, recorded?.from),
-    to: period_edge("--to", options.to, recorded?.to),
-  }
-
-  if period.from >= period.to {
-    fail :refused("there's no time from {times.format(period.from)} to {times.format(period.to)}")
-  }
-
-  prove every now: Int {
-    gaps.has_fresh_set(played.outcomes, now, max_age_ms)
-      == playback.could_steer(heard, now, max_age_ms)
-  } by {
-    playback.outcomes_tell_freshness(played.outcomes, heard, now, max_age_ms)
-  }
-
-  found = gaps.find(played.outcomes, period, max_age_ms)
-  prove found.is_empty() or gaps.covers(found, found[0].from)
-  print(reports.gaps_table(found, played.outcomes, max_age_ms))
-  io.print_error(reports.playback_summary(played))
-  io.print_error(reports.gaps_summary(found, period))
-  has_damaged_end = warn_of_damaged_ends(played.damage, broadcast.size, options)
-  has_clash = warn_of_clashes(played, proof_only(heard))
-  if found.is_empty() and not has_damaged_end and not has_clash { 0 } else { 1 }
+  verdict = coverage.judge(played, period_to_judge(played, options), max_age_ms, proof_only(heard))
+  print(reports.gaps_table(verdict.gaps, played.outcomes, max_age_ms))
+  io.print_error(reports.gaps_summary(played, verdict))
+  if verdict.is_all_clear() { 0 } else { 1 }
 }
 
-// Damage carries no time, so at an end of the recording it may stand for an outage of any length.
-// Returns whether there was a warning.
-fn warn_of_damaged_ends(damage: [frame.Damage], broadcast_size: Size, options: Gaps) -> Bool {
-  hides_start = options.from is none and damage.any(run => run.offset == 0)
-  hides_end = options.to is none and damage.any(run => run.offset + run.size >= broadcast_size)
-  if hides_start {
-    io.print_error("the recording begins with damage, which may hide a gap, so give --from")
+fn period_to_judge(played: Playback, options: Gaps) -> Period fails Failure {
+  recorded = played.period(options.max_age.ms())
+  from = period_edge("--from", options.from, recorded?.from)
+  to = period_edge("--to", options.to, recorded?.to)
+  if from >= to {
+    fail :refused("there's no time from {times.format(from)} to {times.format(to)}")
   }
 
-  if hides_end {
-    io.print_error("the recording ends in damage, which may hide a gap, so give --to")
+  Period {
+    span: Span { from, to },
+    is_start_given: options.from is not none,
+    is_end_given: options.to is not none,
   }
-
-  hides_start or hides_end
-}
-
-// Either base's sets may hide the other's outage. Returns whether there was a warning.
-fn warn_of_clashes(played: Playback, heard: ProofOnly<List<Message>>) -> Bool {
-  proved require playback.are_outcomes_of(played.outcomes, heard)
-
-  first_at = clashes.find(played.outcomes, heard)
-  for number in first_at.keys().sorted() {
-    time = times.format(first_at[number])
-    io.print_error("two bases used station {number} at once, first at {time}")
-  }
-
-  not first_at.is_empty()
 }
 
 fn period_edge(option: Str, given: times.Argument?, recorded: Int?) -> Int fails Failure {
   if given is some(argument) { return argument.time }
   recorded else fail :refused("the broadcast has no good frames, so {option} is needed")
-}
-
-// Returns the exit code.
-fn summarize(played: Playback, heard: ProofOnly<List<Message>>) -> u8 {
-  proved require playback.are_outcomes_of(played.outcomes, heard)
-
-  io.print_error(reports.playback_summary(played))
-  has_clash = warn_of_clashes(played, heard)
-  if played.is_clean() and not has_clash { 0 } else { 1 }
 }
 
 fn print(text: Str) fails Failure {

@@ -1,5 +1,6 @@
 // Plays a saved broadcast to a receiver.
 import ./arrivals
+import ./clashes
 import ./frame { Damage }
 import ./gaps { MaxAge, Span }
 import ./message { Instant, Message }
@@ -10,7 +11,13 @@ import ./times { Time }
 // The range of the times that the good frames carry.
 pub data Extent { earliest: Time, latest: Time }
 
-pub data Playback { outcomes: List<Outcome>, damage: List<Damage>, extent: Extent? }
+pub data Playback {
+  outcomes: List<Outcome>,
+  clashes: Map<Station, Time>,  // When two bases first used each of these numbers at once.
+  damage: List<Damage>,
+  byte_count: Size,
+  extent: Extent?,
+}
 
 // If a station is followed, the others' frames count toward the extent, but never reach the
 // receiver. There they would move its clock, and could reorder the instants that share a time.
@@ -18,7 +25,10 @@ pub fn play<E>(broadcast: [u8], followed: Station?, on_release: fn(Release) fail
     fails E {
   spec messages = followed_messages(frame.messages_in(broadcast), followed)
   claim if succeeds {
-    are_outcomes_of(result.outcomes, messages)
+    receiver.are_outcomes_of(result.outcomes, messages)
+      and clashes.are_first_clashes(result.clashes, messages)
+      and result.clashes.is_empty() != arrivals.has_clash(messages)
+      and result.byte_count == broadcast.size
       and result.damage == frame.damage_among(frame.pieces_in(broadcast))
       and is_extent_of(result.extent, frame.messages_in(broadcast))
   }
@@ -69,7 +79,9 @@ pub fn play<E>(broadcast: [u8], followed: Station?, on_release: fn(Release) fail
     }
   }
 
-  Playback { outcomes: paver.outcomes(), damage, extent }
+  outcomes = paver.outcomes()
+  first_clashes = clashes.find(outcomes, paver.heard)
+  Playback { outcomes, clashes: first_clashes, damage, byte_count: broadcast.size, extent }
 }
 
 // A claim can't name a callback's calls, so they all have to go through here.
@@ -81,19 +93,6 @@ spec fn was_delivered(instant: Instant) -> Bool {
 
 spec fn has_delivered_all(heard: [Message]) -> Bool {
   every instant: Instant { was_delivered(instant) == arrivals.is_usable(heard, instant) }
-}
-
-pub spec fn are_outcomes_of(outcomes: [Outcome], heard: [Message]) -> Bool {
-  opaque
-  receiver.are_by_time(outcomes)
-    and receiver.ties_are_by_station(outcomes)
-    and (every each in outcomes {
-      each.status == receiver.status_after(heard, each.batch.instant)
-    })
-    and every instant: Instant {
-      outcomes.count(each => each.batch.instant == instant)
-        == receiver.once_if(arrivals.has_any_frame(heard, instant))
-    }
 }
 
 pub spec fn follows(followed: Station?, instant: Instant) -> Bool {
@@ -151,7 +150,7 @@ pub proof fn outcomes_tell_freshness(
   now: Int,
   max_age_ms: Int,
 ) {
-  require are_outcomes_of(outcomes, heard)
+  require receiver.are_outcomes_of(outcomes, heard)
   claim gaps.has_fresh_set(outcomes, now, max_age_ms) == could_steer(heard, now, max_age_ms)
 
   prove every instant: Instant {
@@ -175,11 +174,18 @@ proof fn earlier_pieces_give_earlier_messages(
     .is_prefix_of(followed_messages(frame.messages_among(pieces), followed))
 }
 
-// Whether there were instants, and all of them came through with no damage.
+// Whether there were instants, and all of them came through with no damage and no clash.
 pub fn Playback.is_clean(self) -> Bool {
   @damage.is_empty()
+    and @clashes.is_empty()
     and not @outcomes.is_empty()
     and @outcomes.all(each => each.status is :released(_))
+}
+
+pub fn Playback.begins_with_damage(self) -> Bool { @damage.any(run => run.offset == 0) }
+
+pub fn Playback.ends_in_damage(self) -> Bool {
+  @damage.any(run => run.offset + run.size >= @byte_count)
 }
 
 // Returns the period that the recording speaks for. That lasts until its last instant would have

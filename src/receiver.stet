@@ -197,6 +197,17 @@ fn Receiver.incomplete(self) -> List<Outcome> {
   })
 }
 
+pub spec fn are_outcomes_of(outcomes: [Outcome], heard: [Message]) -> Bool {
+  opaque
+  are_by_time(outcomes)
+    and ties_are_by_station(outcomes)
+    and (every each in outcomes { each.status == status_after(heard, each.batch.instant) })
+    and every instant: Instant {
+      outcomes.count(each => each.batch.instant == instant)
+        == once_if(arrivals.has_any_frame(heard, instant))
+    }
+}
+
 pub spec fn status_after(heard: [Message], instant: Instant) -> Status {
   if arrivals.release_time(heard, instant) is some(at) { return :released(at) }
   if arrivals.has_all_frames(heard, instant) { :no_position } else { :incomplete }

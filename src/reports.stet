@@ -1,4 +1,5 @@
-// The CSV tables and summaries that the commands print. No cell can need quotes.
+// The CSV tables, summaries and warnings that the commands print. No cell can need quotes.
+import ./coverage { Verdict }
 import ./gaps { MaxAge, Span }
 import ./measurement { Measurement, Signal }
 import ./packer { Broadcast, Observation, Refused }
@@ -53,11 +54,6 @@ pub fn gaps_table(found: [Span], outcomes: [Outcome], max_age_ms: MaxAge) -> Tex
   }
 
   rows
-}
-
-pub fn gaps_summary(found: [Span], period: Span) -> Text {
-  count = found.size.with_noun("gap", "gaps")
-  "{count}: no complete, fresh set for {found.sum(seconds)} of {seconds(period)} seconds"
 }
 
 type Seconds = Decimal(3)
@@ -139,7 +135,36 @@ fn loss_lines(sent: [Summary]) -> List<Text> {
   lines
 }
 
-pub fn playback_summary(played: Playback) -> Text {
+pub fn gaps_summary(played: Playback, verdict: Verdict) -> Text {
+  count = verdict.gaps.size.with_noun("gap", "gaps")
+  lost = verdict.gaps.sum(seconds)
+  var findings: List<Text> = [
+    "{count}: no complete, fresh set for {lost} of {seconds(verdict.period)} seconds",
+  ]
+  if verdict.doubts_start {
+    findings.push("the recording begins with damage, which may hide a gap, so give --from")
+  }
+
+  if verdict.doubts_end {
+    findings.push("the recording ends in damage, which may hide a gap, so give --to")
+  }
+
+  playback_summary(played, findings)
+}
+
+// A command's own findings come after what was heard, and before any clashes.
+pub fn playback_summary(played: Playback, findings: [Text] = []) -> Text {
+  var summary = reception_summary(played)
+  for line in findings { summary.add("\n{line}") }
+  for number in played.clashes.keys().sorted() {
+    time = times.format(played.clashes[number])
+    summary.add("\ntwo bases used station {number} at once, first at {time}")
+  }
+
+  summary
+}
+
+fn reception_summary(played: Playback) -> Text {
   var lines = ""
   for run in played.damage {
     lines.add(
