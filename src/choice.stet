@@ -1,8 +1,8 @@
 // Chooses what one instant sends, and says what that leaves out.
 part proofs/choice
 
+import ./fitter { rank_of }
 import ./measurement { Cell, Measurement, Satellite, Signal, are_in_order }
-import ./plan { rank_of }
 import ./settings { Settings }
 
 // What an instant leaves out, and why. Each list is in rising order.
@@ -59,21 +59,21 @@ pub fn choose(measurements: [Measurement], settings: Settings, recent: Recent) -
   claim terminates
 
   Settings { radio, priority, .. } = settings
-  var parts = plan.fit(measurements, radio, priority)
+  var parts = fitter.fit(measurements, radio, priority)
     else return with_fewer_satellites(measurements, settings, recent)
 
   fitting = parts.flat_map(part => part)
   proof best_fit_omits_the_crowded_out(parts, measurements, settings)
   var omitted = Omitted { crowded_out: missing_signals(measurements, fitting) }
   if first_waiting(fitting, priority, recent.waiting) is some(first) {
-    cutoff = plan.rank(first, priority)
-    kept = fitting.filter(each => plan.rank(each.cell.signal, priority) < cutoff)
-    proof plan.fewer_still_fit(
+    cutoff = fitter.rank(first, priority)
+    kept = fitting.filter(each => fitter.rank(each.cell.signal, priority) < cutoff)
+    proof fitter.fewer_still_fit(
       fitting,
-      each => plan.rank(each.cell.signal, priority) < cutoff,
+      each => fitter.rank(each.cell.signal, priority) < cutoff,
       radio,
     )
-    parts = plan.split(kept, radio) else panic("fewer measurements take no more frames")
+    parts = fitter.split(kept, radio) else panic("fewer measurements take no more frames")
     omitted.held = missing_signals(fitting, kept)
     prove omitted.held.has(first) and not kept.is_empty() and are_in_order(kept)
     prove every signal: Signal {
@@ -117,7 +117,7 @@ fn first_waiting(measurements: [Measurement], priority: [Signal], waiting: [Sign
 fn with_fewer_satellites(measurements: [Measurement], settings: Settings, recent: Recent) -> Choice
     fails Shortage {
   proved require are_in_order(measurements)
-  proved require plan.omits_nothing_that_fits([], measurements, settings.radio, settings.priority)
+  proved require fitter.omits_nothing_that_fits([], measurements, settings.radio, settings.priority)
   claim if succeeds {
     result.is_sound(measurements, settings) and result.heeds(recent, measurements, settings)
   }
@@ -127,7 +127,7 @@ fn with_fewer_satellites(measurements: [Measurement], settings: Settings, recent
   }
 
   fewest = settings.min_satellites else fail Shortage.too_large
-  room = plan.satellites_that_fit(settings.radio)
+  room = fitter.satellites_that_fit(settings.radio)
   proof no_more_satellites_fit(settings.radio)
   if room < fewest { fail Shortage.too_little_room(room) }
 
@@ -136,8 +136,8 @@ fn with_fewer_satellites(measurements: [Measurement], settings: Settings, recent
   (kept, satellites) =
     keep_satellites(measurements.filter(each => each.cell.signal == best), room, recent.satellites)
 
-  proof plan.one_signal_fits(kept, settings.radio)
-  parts = plan.split(kept, settings.radio) else panic("that many satellites fit")
+  proof fitter.one_signal_fits(kept, settings.radio)
+  parts = fitter.split(kept, settings.radio) else panic("that many satellites fit")
   omitted = Omitted { crowded_out: missing_signals(measurements, kept), satellites }
   prove kept[0].cell.signal == best
 
@@ -182,7 +182,7 @@ fn best_signal(measurements: [Measurement], priority: [Signal]) -> Signal? {
     is_best(signal, measurements, priority) == (result == signal)
   }
 
-  measurements.min_by(each => plan.rank(each.cell.signal, priority))?.cell.signal
+  measurements.min_by(each => fitter.rank(each.cell.signal, priority))?.cell.signal
 }
 
 fn missing_signals(offered: [Measurement], kept: [Measurement]) -> List<Signal> {
@@ -203,7 +203,7 @@ fn signals_in(measurements: [Measurement]) -> Set<Signal> {
 // really has none.
 pub spec fn Choice.is_sound(self, measurements: [Measurement], settings: Settings) -> Bool {
   opaque
-  plan.is_within_limits(@parts, settings.radio)
+  fitter.is_within_limits(@parts, settings.radio)
     and not @sent().is_empty()
     and are_in_order(@sent())
     and (every part in @parts { are_in_order(part) })
@@ -215,7 +215,7 @@ pub spec fn Choice.is_sound(self, measurements: [Measurement], settings: Setting
     })
     and if @omitted.satellites.is_empty() {
       not @omitted.held.is_empty()
-        or plan.is_best_fit(@parts, measurements, settings.radio, settings.priority)
+        or fitter.is_best_fit(@parts, measurements, settings.radio, settings.priority)
     } else {
       @must_omit_satellites(measurements, settings)
     }
@@ -233,7 +233,7 @@ pub spec fn Omitted.covers(self, cell: Cell) -> Bool {
 
 // Whether the best signal doesn't fit alone, and is sent for enough satellites and all that fit.
 spec fn Choice.must_omit_satellites(self, measurements: [Measurement], settings: Settings) -> Bool {
-  plan.omits_nothing_that_fits([], measurements, settings.radio, settings.priority)
+  fitter.omits_nothing_that_fits([], measurements, settings.radio, settings.priority)
     and (settings.min_satellites is some(fewest) and @sent().size >= fewest)
     and carries_at_most(@sent().size, settings.radio)
     and every satellite in @omitted.satellites {
@@ -259,18 +259,18 @@ pub spec fn Choice.has_enough_satellites(
 // Whether the best signal doesn't fit, either whole or for as few satellites as are allowed.
 pub spec fn is_too_large(measurements: [Measurement], settings: Settings) -> Bool {
   opaque
-  plan.omits_nothing_that_fits([], measurements, settings.radio, settings.priority)
+  fitter.omits_nothing_that_fits([], measurements, settings.radio, settings.priority)
     and if settings.min_satellites is some(fewest) and not measurements.is_empty() {
       carries_at_most(fewest - 1, settings.radio)
     }
 }
 
 // Whether no signal fits for more satellites than these.
-spec fn carries_at_most(satellites: Int, radio: plan.Radio) -> Bool {
+spec fn carries_at_most(satellites: Int, radio: fitter.Radio) -> Bool {
   opaque
   every more: List<Measurement> {
     if are_in_order(more) and measurement.share_a_signal(more) and more.size > satellites {
-      not plan.fits(more, radio)
+      not fitter.fits(more, radio)
     }
   }
 }
@@ -325,8 +325,8 @@ pub spec fn is_crowded_out(
   Settings { radio, priority, .. } = settings
   has_signal(measurements, signal)
     and not is_best(signal, measurements, priority)
-    and not plan.fits(
-      plan.ranked_above(rank_of(signal, priority) + 1, measurements, priority),
+    and not fitter.fits(
+      fitter.ranked_above(rank_of(signal, priority) + 1, measurements, priority),
       radio,
     )
 }

@@ -4,34 +4,36 @@ import io
 import system
 import ./arrivals
 import ./coverage { Period }
+import ./fitter { FrameBytes, Radio }
 import ./frame
 import ./gaps { Span }
 import ./inputs
 import ./measurement { SatelliteCount, Signal }
 import ./message { FrameCount }
 import ./packer { Broadcast, Observation }
-import ./plan { FrameBytes, Radio }
 import ./playback { Playback }
+import ./receiver
 import ./reports
 import ./settings { Settings }
 import ./station { Station }
 import ./times
-import ./receiver
 
 // Packs a base station's measurements into radio frames, and decodes saved broadcasts.
 type Command =
   // pack a table of measurements into a broadcast
-  | pack(measurements: cli.FileOrDash, Pack, Output)
-  | plan(measurements: cli.FileOrDash, Pack)     // show what pack would send and leave out
-  | decode(broadcast: cli.FileOrDash, Decode)    // print the measurements of the complete instants
-  | instants(broadcast: cli.FileOrDash, Decode)  // list each instant, and whether it was released
-  | gaps(broadcast: cli.FileOrDash, Gaps)        // show when there was no complete, fresh set
+  | pack(measurements: cli.FileOrDash, PackingOptions, OutputOptions)
+  | plan(measurements: cli.FileOrDash, PackingOptions)  // show what pack would send and leave out
+  // print the measurements of the complete instants
+  | decode(broadcast: cli.FileOrDash, PlaybackOptions)
+  // list each instant, and whether it was released
+  | instants(broadcast: cli.FileOrDash, PlaybackOptions)
+  | gaps(broadcast: cli.FileOrDash, GapsOptions)  // show when there was no complete, fresh set
 
-data Output {
+data OutputOptions {
   out: cli.FileOrDash,  // where to save the broadcast
 }
 
-data Pack {
+data PackingOptions {
   stations: cli.File,               // the table of the stations' positions
   frame_bytes: FrameBytes = 255,    // the size of the largest frame
   max_frames: FrameCount = 8,       // the most frames for one instant
@@ -42,11 +44,11 @@ data Pack {
   send_twice: Bool,                 // repeat each instant's frames, as far as --max-frames allows
 }
 
-data Decode {
+data PlaybackOptions {
   station: Station?,  // follow only this base station
 }
 
-data Gaps {
+data GapsOptions {
   station: Station?,       // follow only this base station
   max_age: Interval = 2s,  // the age at which a set goes stale
   from: times.Argument?,   // when the work began, if not with the recording
@@ -57,12 +59,12 @@ type Interval = Duration
   where it >= 1ms and it.micros() % 1000 == 0, "must be a whole number of milliseconds, above 0"
 
 Command is cli.Cli
-Decode is cli.Cli
-Gaps is cli.Cli { from as "--from TIMESTAMP", to as "--to TIMESTAMP" }
+PlaybackOptions is cli.Cli
+GapsOptions is cli.Cli { from as "--from TIMESTAMP", to as "--to TIMESTAMP" }
 
-Output is cli.Cli { out as "-o --out" }
+OutputOptions is cli.Cli { out as "-o --out" }
 
-Pack is cli.Cli {
+PackingOptions is cli.Cli {
   stations as "-s --stations", priority as "-p --priority SIGNAL"
 }
 
@@ -89,7 +91,8 @@ fn run(command: Command) -> u8 fails Failure {
   }
 }
 
-fn pack(measurements: cli.FileOrDash, options: Pack, output: Output) -> u8 fails Failure {
+fn pack(measurements: cli.FileOrDash, options: PackingOptions, output: OutputOptions) -> u8
+    fails Failure {
   refuse_overwrite(options.stations.path(), output.out.path())
   refuse_overwrite(measurements.path(), output.out.path())
   (_, broadcast) = pack_tables(measurements, options)
@@ -102,7 +105,7 @@ fn pack(measurements: cli.FileOrDash, options: Pack, output: Output) -> u8 fails
 }
 
 // The broadcast is really packed, and just isn't saved, so the plan can't differ from it.
-fn show_plan(measurements: cli.FileOrDash, options: Pack) -> u8 fails Failure {
+fn show_plan(measurements: cli.FileOrDash, options: PackingOptions) -> u8 fails Failure {
   claim before reports.plan_table(listed, shown, _) {
     last packer.pack(packed, _) returned sent and listed == packed and shown == sent.instants
   }
@@ -116,14 +119,16 @@ fn show_plan(measurements: cli.FileOrDash, options: Pack) -> u8 fails Failure {
 
   (observations, broadcast) = pack_tables(measurements, options)
   needed =
-    observations.map(each => plan.frames_needed(each.measurements.items, options.frame_bytes))
+    observations.map(each => fitter.frames_needed(each.measurements.items, options.frame_bytes))
   print(reports.plan_table(observations, broadcast.instants, needed))
   io.print_error(reports.plan_summary(broadcast.instants, needed))
   if broadcast.instants.all(each => each.loses_nothing()) { 0 } else { 1 }
 }
 
-fn pack_tables(measurements: cli.FileOrDash, options: Pack) -> (List<Observation>, Broadcast)
-    fails Failure {
+fn pack_tables(
+  measurements: cli.FileOrDash,
+  options: PackingOptions,
+) -> (List<Observation>, Broadcast) fails Failure {
   // This is what round_trip.stet assumes of a run.
   claim before packer.pack(observations, _) { packer.are_unambiguous(observations) }
 
@@ -156,7 +161,7 @@ fn pack_tables(measurements: cli.FileOrDash, options: Pack) -> (List<Observation
   (observations, broadcast)
 }
 
-fn decode(broadcast: [u8], options: Decode) -> u8 fails Failure {
+fn decode(broadcast: [u8], options: PlaybackOptions) -> u8 fails Failure {
   spec heard = playback.followed_messages(frame.messages_in(broadcast), options.station)
   claim before reports.measurement_rows(release) {
     release.comes_from(heard) and playback.follows(options.station, release.complete.batch.instant)
@@ -171,7 +176,7 @@ fn decode(broadcast: [u8], options: Decode) -> u8 fails Failure {
   if played.is_clean() { 0 } else { 1 }
 }
 
-fn list_instants(broadcast: [u8], options: Decode) -> u8 fails Failure {
+fn list_instants(broadcast: [u8], options: PlaybackOptions) -> u8 fails Failure {
   spec heard = playback.followed_messages(frame.messages_in(broadcast), options.station)
   claim before reports.instants_table(outcomes) { receiver.are_outcomes_of(outcomes, heard) }
   claim if succeeds and arrivals.has_clash(heard) { result == 1 }
@@ -182,7 +187,7 @@ fn list_instants(broadcast: [u8], options: Decode) -> u8 fails Failure {
   if played.is_clean() { 0 } else { 1 }
 }
 
-fn show_gaps(broadcast: [u8], options: Gaps) -> u8 fails Failure {
+fn show_gaps(broadcast: [u8], options: GapsOptions) -> u8 fails Failure {
   // The gaps that are shown are just the times in the period at which the paver couldn't steer.
   spec heard = playback.followed_messages(frame.messages_in(broadcast), options.station)
   claim before reports.gaps_table(shown, _, _) {
@@ -218,7 +223,7 @@ fn show_gaps(broadcast: [u8], options: Gaps) -> u8 fails Failure {
   if verdict.is_all_clear() { 0 } else { 1 }
 }
 
-fn period_to_judge(played: Playback, options: Gaps) -> Period fails Failure {
+fn period_to_judge(played: Playback, options: GapsOptions) -> Period fails Failure {
   recorded = played.period(options.max_age.ms())
   from = period_edge("--from", options.from, recorded?.from)
   to = period_edge("--to", options.to, recorded?.to)

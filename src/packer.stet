@@ -4,13 +4,13 @@ part proofs/packer
 import crc
 import ./arrivals
 import ./choice { Choice, Shortage }
+import ./fitter { Radio }
 import ./frame
 import ./grid
 import ./holds { Holds }
 import ./measurement { Measurement, MeasurementSet, Signal }
 import ./message { Announcement, Batch, FrameCount, Instant, Message, Part, Slot }
 import ./packing { Packing, Summary, part_messages }
-import ./plan { Radio }
 import ./settings { Settings }
 import ./station { Site }
 import ./times { Time }
@@ -113,7 +113,7 @@ pub fn pack(observations: [Observation], settings: Settings) -> Broadcast fails 
 }
 
 fn Broadcast.send(edit self, packing: Packing, radio: Radio) {
-  proved require plan.is_within_limits(packing.parts, radio)
+  proved require fitter.is_within_limits(packing.parts, radio)
   proved require packing.parts.size + packing.copy_count <= radio.max_frames
   proved require every part in packing.parts { measurement.are_in_order(part) }
   proved require frame.holds_all(@bytes, messages_of(@packings))
@@ -153,7 +153,7 @@ fn is_announcement_due(last: Time?, now: Time, interval: Duration) -> Bool {
 fn room_for_copies(frame_count: FrameCount, radio: Radio) -> Int { radio.max_frames - frame_count }
 
 fn frames_for(packing: Packing, radio: Radio) -> List<List<u8>> {
-  proved require plan.is_within_limits(packing.parts, radio)
+  proved require fitter.is_within_limits(packing.parts, radio)
   proved require packing.parts.size + packing.copy_count <= radio.max_frames
   proved require every part in packing.parts { measurement.are_in_order(part) }
 

@@ -22,7 +22,7 @@ test "each base is announced first, and again once the interval has passed" {
 
 test "the frames hold the measurements, whatever order they came in" (
   items: List<Measurement>,
-  frame_bytes: plan.FrameBytes,
+  frame_bytes: fitter.FrameBytes,
 ) {
   expected = in_order(items + sky(1, 1))
   site = site_at(1, 10)

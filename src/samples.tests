@@ -1,11 +1,11 @@
 // Values that several modules' tests use.
+import ./fitter
 import ./frame
 import ./measurement {
   Cell, Cycles, Measurement, MeasurementSet, Meters, Reading, Satellite, Signal,
 }
 import ./message { Message }
 import ./packer { Observation }
-import ./plan
 import ./settings { Settings }
 import ./station { FineMeters, Position, Site, Station }
 import ./times { Time }
@@ -53,7 +53,7 @@ pub fn messages_in(broadcast: [u8]) -> List<Message> {
 
 // Returns the parts that an observation is sent in. A frame of 50 bytes holds one measurement.
 pub fn parts_of(observation: Observation, frame_bytes: Int = 50) -> List<message.Part> {
-  radio = plan.Radio { frame_bytes, max_frames: 255 }
+  radio = fitter.Radio { frame_bytes, max_frames: 255 }
   broadcast = packer.pack([observation], Settings { radio, priority: [], announce_every: 1s })
   messages_in(broadcast.bytes).filter_map(heard => if heard is :part(part) { part } else { none })
 }

@@ -1,6 +1,6 @@
 // What the user asks of a run of `pack`.
+import ./fitter { Radio }
 import ./measurement { SatelliteCount, Signal }
-import ./plan { Radio }
 
 pub data Settings {
   radio: Radio,

@@ -1,4 +1,4 @@
-// What the answer of `plan.fit` says about each signal.
+// What the answer of `fitter.fit` says about each signal.
 part of choice
 
 proof fn best_fit_omits_the_crowded_out(
@@ -10,10 +10,10 @@ proof fn best_fit_omits_the_crowded_out(
   spec priority = settings.priority
 
   require are_in_order(measurements),
-    plan.is_best_fit(parts, measurements, settings.radio, priority)
+    fitter.is_best_fit(parts, measurements, settings.radio, priority)
 
   claim are_in_order(sent) and not sent.is_empty()
-  claim plan.is_within_limits(parts, settings.radio) and plan.fits(sent, settings.radio)
+  claim fitter.is_within_limits(parts, settings.radio) and fitter.fits(sent, settings.radio)
   claim every each: Measurement {
     sent.has(each)
       == (measurements.has(each) and not is_crowded_out(each.cell.signal, measurements, settings))
@@ -28,9 +28,9 @@ proof fn best_fit_omits_the_crowded_out(
 
   prove every cutoff: Int {
     every each in sent {
-      if sent == plan.ranked_above(cutoff, measurements, priority) {
-        plan.fits(
-          plan.ranked_above(rank_of(each.cell.signal, priority) + 1, measurements, priority),
+      if sent == fitter.ranked_above(cutoff, measurements, priority) {
+        fitter.fits(
+          fitter.ranked_above(rank_of(each.cell.signal, priority) + 1, measurements, priority),
           settings.radio,
         )
       }
@@ -41,19 +41,19 @@ proof fn best_fit_omits_the_crowded_out(
 }
 
 proof fn better_signals_fit(low: Int, high: Int, measurements: [Measurement], settings: Settings) {
-  spec fewer = plan.ranked_above(low, measurements, settings.priority)
-  spec more = plan.ranked_above(high, measurements, settings.priority)
+  spec fewer = fitter.ranked_above(low, measurements, settings.priority)
+  spec more = fitter.ranked_above(high, measurements, settings.priority)
 
-  require low <= high, plan.fits(more, settings.radio)
+  require low <= high, fitter.fits(more, settings.radio)
 
-  claim plan.fits(fewer, settings.radio)
+  claim fitter.fits(fewer, settings.radio)
 
   filter_twice(
     measurements,
     each => rank_of(each.cell.signal, settings.priority) < high,
     each => rank_of(each.cell.signal, settings.priority) < low,
   )
-  plan.fewer_still_fit(
+  fitter.fewer_still_fit(
     more,
     each => rank_of(each.cell.signal, settings.priority) < low,
     settings.radio,
@@ -69,9 +69,9 @@ proof fn nothing_fits(best: Signal, measurements: [Measurement], settings: Setti
   spec alone = measurements.filter(each => each.cell.signal == best)
 
   require are_in_order(measurements), is_best(best, measurements, settings.priority)
-  require plan.omits_nothing_that_fits([], measurements, settings.radio, settings.priority)
+  require fitter.omits_nothing_that_fits([], measurements, settings.radio, settings.priority)
 
-  claim alone.size > plan.satellites_that_fit(settings.radio)
+  claim alone.size > fitter.satellites_that_fit(settings.radio)
   claim every signal: Signal {
     is_crowded_out(signal, measurements, settings)
       == (has_signal(measurements, signal) and signal != best)
@@ -83,21 +83,21 @@ proof fn nothing_fits(best: Signal, measurements: [Measurement], settings: Setti
     each => each.cell.signal == best,
     each => rank_of(each.cell.signal, settings.priority) < cutoff,
   )
-  prove alone == plan.ranked_above(cutoff, measurements, settings.priority)
-  plan.one_signal_fits(alone, settings.radio)
+  prove alone == fitter.ranked_above(cutoff, measurements, settings.priority)
+  fitter.one_signal_fits(alone, settings.radio)
 }
 
-proof fn no_more_satellites_fit(radio: plan.Radio) {
+proof fn no_more_satellites_fit(radio: fitter.Radio) {
   claim every count: Int {
-    if count >= plan.satellites_that_fit(radio) { carries_at_most(count, radio) }
+    if count >= fitter.satellites_that_fit(radio) { carries_at_most(count, radio) }
   }
 
   prove every more: List<Measurement> {
-    if are_in_order(more) and measurement.share_a_signal(more) and plan.fits(more, radio) {
-      more.size <= plan.satellites_that_fit(radio)
+    if are_in_order(more) and measurement.share_a_signal(more) and fitter.fits(more, radio) {
+      more.size <= fitter.satellites_that_fit(radio)
     }
   } by {
-    plan.one_signal_fits(more, radio)
+    fitter.one_signal_fits(more, radio)
   }
 }
 

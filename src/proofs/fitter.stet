@@ -1,5 +1,5 @@
 // Why filling each frame in turn takes the fewest frames, and which measurements fit.
-part of plan
+part of fitter
 
 // How many measurements the first frames of a cut carry.
 spec fn sent_after(frames: Size, cut: [List<Measurement>]) -> Int {

@@ -1,5 +1,5 @@
-// Decides which of an instant's measurements are sent, and which frame each goes in.
-part proofs/plan
+// Decides which of an instant's measurements fit the radio, and which frame each goes in.
+part proofs/fitter
 
 import ./frame
 import ./grid
