@@ -18,29 +18,29 @@ pub const overhead_bytes = head_bytes + checksum_bytes
 pub fn encode(sent: Message) -> List<u8> {
   // Readings that were out of order would be decoded into each other's cells.
   proved require message.is_in_order(sent)
-  claim holds(result, sent)
+  claim spells(result, sent)
   claim result.size == overhead_bytes + message.encode(sent).size
 
   wrap(message.encode(sent))
 }
 
 // Whether the bytes are just one frame, with this message.
-pub spec fn holds(bytes: [u8], sent: Message) -> Bool {
+pub spec fn spells(bytes: [u8], sent: Message) -> Bool {
   opaque
   if not (overhead_bytes <= bytes.size <= max_bytes) { return false }
   payload = bytes[head_bytes..bytes.size - checksum_bytes]
-  bytes == wrapped(payload) and message.is_in_order(sent) and message.holds(payload, sent)
+  bytes == wrapped(payload) and message.is_in_order(sent) and message.spells(payload, sent)
 }
 
 // Whether the bytes are the frames of these messages, end to end.
-pub spec fn holds_all(bytes: [u8], sent: [Message]) -> Bool {
+pub spec fn spells_all(bytes: [u8], sent: [Message]) -> Bool {
   decreases sent.size
   claim if result { sent.size <= bytes.size }
 
   if sent.is_empty() { return bytes.is_empty() }
   if bytes.size < head_bytes { return false }
   end = overhead_bytes + big_endian(bytes[1..head_bytes])
-  end <= bytes.size and holds(bytes[..end], sent[0]) and holds_all(bytes[end..], sent[1..])
+  end <= bytes.size and spells(bytes[..end], sent[0]) and spells_all(bytes[end..], sent[1..])
 }
 
 // A run of bytes that belong to no good frame.

@@ -26,7 +26,7 @@ const all_signals: List<Signal> = List.filled_by(measurement.signal_count, i => 
 pub data ExtraBytes {}
 
 pub fn encode(measurements: [Measurement]) -> List<u8> {
-  claim holds(result, measurements)
+  claim spells(result, measurements)
   claim result.size == size_of(measurements)
 
   var out = masks.encode(all_satellites, measurements.map(each => each.cell.satellite))
@@ -38,7 +38,7 @@ pub fn encode(measurements: [Measurement]) -> List<u8> {
 
 pub fn decode(bytes: [u8]) -> List<Measurement> fails cursor.Error | ExtraBytes {
   claim every sent: List<Measurement> {
-    if are_in_order(sent) and holds(bytes, sent) { succeeds and result == sent }
+    if are_in_order(sent) and spells(bytes, sent) { succeeds and result == sent }
   }
 
   prove every sent: List<Measurement> {
@@ -52,14 +52,14 @@ pub fn decode(bytes: [u8]) -> List<Measurement> fails cursor.Error | ExtraBytes 
   signals = masks.decode(all_signals, input.bytes(signal_mask_bytes))
   candidates = combinations(satellites, signals)
   prove every sent: List<Measurement> {
-    if holds(bytes, sent) {
+    if spells(bytes, sent) {
       satellites == marked_satellites(sent) and signals == marked_signals(sent)
     }
   }
 
   cells = masks.decode(candidates, input.bytes(masks.byte_count(candidates.size)))
   prove every sent: List<Measurement> {
-    if holds(bytes, sent) { cells == marked_cells(sent) }
+    if spells(bytes, sent) { cells == marked_cells(sent) }
   }
 
   decode_readings(input.rest, cells)
@@ -130,7 +130,7 @@ pub proof fn size_of_one_signal(measurements: [Measurement]) {
 }
 
 // Whether the bytes are a grid of these measurements.
-pub spec fn holds(bytes: [u8], sent: [Measurement]) -> Bool {
+pub spec fn spells(bytes: [u8], sent: [Measurement]) -> Bool {
   opaque
   end = masks_size(sent)
   bytes.size >= end

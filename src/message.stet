@@ -46,7 +46,7 @@ pub fn Message.sender(self) -> Station {
 }
 
 pub fn encode(message: Message) -> List<u8> {
-  claim holds(result, message)
+  claim spells(result, message)
   claim result.size == match message {
     :announcement(_) => 24
     :part(part) => part_header_bytes + grid.size_of(part.measurements)
@@ -71,7 +71,7 @@ pub fn encode(message: Message) -> List<u8> {
 
 pub fn decode(bytes: [u8]) -> Message fails Malformed {
   claim every sent: Message {
-    if is_in_order(sent) and holds(bytes, sent) { succeeds and result == sent }
+    if is_in_order(sent) and spells(bytes, sent) { succeeds and result == sent }
   }
 
   kind = bytes.first() else fail Malformed {}
@@ -95,12 +95,12 @@ pub spec fn is_in_order(message: Message) -> Bool {
 }
 
 // Whether the bytes spell this message.
-pub spec fn holds(bytes: [u8], message: Message) -> Bool {
+pub spec fn spells(bytes: [u8], message: Message) -> Bool {
   if bytes.size == 0 { return false }
   match message {
     :announcement(announcement) =>
       bytes[0] == announcement_kind and bytes[1..] == announcement_bytes(announcement)
-    :part(part) => bytes[0] == part_kind and holds_part(bytes[1..], part)
+    :part(part) => bytes[0] == part_kind and spells_part(bytes[1..], part)
   }
 }
 
@@ -125,14 +125,14 @@ fn decode_announcement(bytes: [u8]) -> Announcement {
 
 // ## Parts
 
-spec fn holds_part(bytes: [u8], sent: Part) -> Bool {
+spec fn spells_part(bytes: [u8], sent: Part) -> Bool {
   bytes.starts_with(slot_bytes(sent.slot))
-    and grid.holds(bytes[part_header_bytes - 1..], sent.measurements)
+    and grid.spells(bytes[part_header_bytes - 1..], sent.measurements)
 }
 
 fn decode_part(bytes: [u8]) -> Part {
   claim every sent: Part {
-    if are_in_order(sent.measurements) and holds_part(bytes, sent) { succeeds and result == sent }
+    if are_in_order(sent.measurements) and spells_part(bytes, sent) { succeeds and result == sent }
   }
 
   var input = cursor.new(bytes)

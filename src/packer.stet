@@ -41,7 +41,7 @@ pub data Broadcast {
 pub fn pack(observations: [Observation], settings: Settings) -> Broadcast fails Refused {
   claim if succeeds {
     are_packings_of(result.packings, observations, settings)
-      and frame.holds_all(result.bytes, messages_of(result.packings))
+      and frame.spells_all(result.bytes, messages_of(result.packings))
       and result.instants == result.packings.map(each => each.summary())
   }
 
@@ -75,14 +75,15 @@ pub fn pack(observations: [Observation], settings: Settings) -> Broadcast fails 
 
   claim before Broadcast.add(_, bytes) { bytes.size <= settings.radio.frame_bytes }
 
-  var broadcast = Broadcast {}, announced_at = Map<Site, Time>(), history = Holds.new(settings.hold)
+  var broadcast = Broadcast {}, announced_at = Map<Site, Time>()
+  var active_holds = Holds.new(settings.hold)
   for at, Observation { site, time, measurements } in observations {
     invariant are_packings_of(broadcast.packings, observations[..at], settings)
-    invariant history.sent == broadcast.packings and history.hold == settings.hold
+    invariant active_holds.sent == broadcast.packings and active_holds.hold == settings.hold
     invariant keeps_holds(broadcast.packings, observations[..at], settings)
     invariant every known, _ in announced_at { announces(broadcast.packings, known) }
 
-    recent = history.recent(site.station, time)
+    recent = active_holds.recent(site.station, time)
     chosen = choice.choose(measurements.items, settings, recent) catch reason {
       fail Refused { site, time, reason }
     }
@@ -105,7 +106,7 @@ pub fn pack(observations: [Observation], settings: Settings) -> Broadcast fails 
     copy_count = min(copies_wanted, room_for_copies(batch.frame_count, settings.radio))
     packing = Packing { announcement, batch, parts, copy_count, copies_wanted, omitted }
     prove heeds(packing.chosen(), broadcast.packings, observations[at], settings)
-    history.record(packing)
+    active_holds.record(packing)
     broadcast.send(packing, settings.radio)
   }
 
@@ -116,23 +117,23 @@ fn Broadcast.send(edit self, packing: Packing, radio: Radio) {
   proved require fitter.is_within_limits(packing.parts, radio)
   proved require packing.parts.size + packing.copy_count <= radio.max_frames
   proved require every part in packing.parts { measurement.are_in_order(part) }
-  proved require frame.holds_all(@bytes, messages_of(@packings))
+  proved require frame.spells_all(@bytes, messages_of(@packings))
   claim @packings == old @packings + [packing]
   claim @instants == old @instants + [packing.summary()]
-  claim frame.holds_all(@bytes, messages_of(@packings))
+  claim frame.spells_all(@bytes, messages_of(@packings))
 
   if packing.announcement is some(announcement) {
     bytes = frame.encode(:announcement(announcement))
-    proof frame.holds_one_more(@bytes, messages_of(@packings), bytes, :announcement(announcement))
+    proof frame.spells_one_more(@bytes, messages_of(@packings), bytes, :announcement(announcement))
     @add(bytes)
   }
 
   spec earlier = messages_of(@packings) + packing.announcement_messages()
   spec messages = packing.instant_messages()
   for index, bytes in frames_for(packing, radio) {
-    invariant frame.holds_all(@bytes, earlier + messages[..index])
+    invariant frame.spells_all(@bytes, earlier + messages[..index])
 
-    proof frame.holds_one_more(@bytes, earlier + messages[..index], bytes, messages[index])
+    proof frame.spells_one_more(@bytes, earlier + messages[..index], bytes, messages[index])
     @add(bytes)
   }
 
@@ -162,7 +163,7 @@ fn frames_for(packing: Packing, radio: Radio) -> List<List<u8>> {
     and every bytes in result { bytes.size <= radio.frame_bytes }
 
   claim result.size == packing.parts.size + packing.copy_count
-    and every index, bytes in result { frame.holds(bytes, packing.instant_messages()[index]) }
+    and every index, bytes in result { frame.spells(bytes, packing.instant_messages()[index]) }
 
   // A copy is byte for byte the frame that it repeats.
   claim result[packing.parts.size..] == result[..packing.copy_count]

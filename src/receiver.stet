@@ -29,13 +29,13 @@ pub type Receiver {
   claim has_assembled(@assembler, @heard)
   claim every base, site in @sites { site.is_at(base) and arrivals.was_announced(@heard, site) }
   claim every base: Base { @sites.has(base) == arrivals.knows_position(@heard, base) }
-  claim every base, held in @awaiting_position {
-    every complete in held {
+  claim every base, pending in @awaiting_position {
+    every complete in pending {
       complete.batch.instant.base == base
         and arrivals.have_arrived(@heard, complete.batch, complete.parts)
     }
   }
-  // A complete instant is either held once, or has been released once.
+  // A complete instant either awaits its position once, or has been released once.
   claim every instant: Instant {
     (@awaiting_position.get(instant.base) else []).count(each => each.batch.instant == instant)
       == once_if(@assembler.completed.has(instant) and not @sites.has(instant.base))
@@ -158,7 +158,7 @@ fn Receiver.unplaced(self) -> List<Outcome> {
   }
 
   var outcomes = List<Outcome>()
-  for _base, held in @awaiting_position {
+  for _base, pending in @awaiting_position {
     invariant every instant: Instant {
       outcomes.count(each => each.batch.instant == instant) == once_if(
         @assembler.completed.has(instant)
@@ -167,14 +167,14 @@ fn Receiver.unplaced(self) -> List<Outcome> {
       )
     }
 
-    added = held.map(complete => outcome_of(complete, :no_position))
+    added = pending.map(complete => outcome_of(complete, :no_position))
     prove every instant: Instant {
       added.count(each => each.batch.instant == instant)
-        == held.count(each => each.batch.instant == instant)
+        == pending.count(each => each.batch.instant == instant)
     }
 
     prove every instant: Instant {
-      instant.base == _base or held.count(each => each.batch.instant == instant) == 0
+      instant.base == _base or pending.count(each => each.batch.instant == instant) == 0
     }
 
     outcomes += added

@@ -25,7 +25,7 @@ pub proof fn reports_damage(broadcast: [u8], byte: Size) {
 
 // An intact frame is found whatever surrounds it, unless it starts inside another good frame.
 pub proof fn finds_intact_frame(broadcast: [u8], start: Size, end: Size, sent: Message) {
-  require start <= end <= broadcast.size, holds(broadcast[start..end], sent)
+  require start <= end <= broadcast.size, spells(broadcast[start..end], sent)
   require not is_inside_a_frame(broadcast, start)
   claim pieces_in(broadcast).has(:good(sent))
 
@@ -36,21 +36,21 @@ pub proof fn finds_intact_frame(broadcast: [u8], start: Size, end: Size, sent: M
 
 // An undamaged broadcast gives just the messages that were sent, in order.
 pub proof fn scans_back(broadcast: [u8], sent: [Message]) {
-  require holds_all(broadcast, sent)
+  require spells_all(broadcast, sent)
   claim messages_in(broadcast) == sent
   claim damage_among(pieces_in(broadcast)).is_empty()
 
   scans_back_from(broadcast, 0, sent)
 }
 
-pub proof fn holds_one_more(bytes: [u8], sent: [Message], added: [u8], next: Message) {
-  require holds_all(bytes, sent), holds(added, next)
+pub proof fn spells_one_more(bytes: [u8], sent: [Message], added: [u8], next: Message) {
+  require spells_all(bytes, sent), spells(added, next)
   decreases sent.size
-  claim holds_all(bytes + added, sent + [next])
+  claim spells_all(bytes + added, sent + [next])
 
   if not sent.is_empty() {
     end = overhead_bytes + big_endian(bytes[1..head_bytes])
-    holds_one_more(bytes[end..], sent[1..], added, next)
+    spells_one_more(bytes[end..], sent[1..], added, next)
   }
 }
 
@@ -68,7 +68,7 @@ spec fn is_reported(pieces: [Piece], byte: Int) -> Bool {
 }
 
 proof fn intact_frame_decodes(broadcast: [u8], start: Size, end: Size, sent: Message) {
-  require start <= end <= broadcast.size, holds(broadcast[start..end], sent)
+  require start <= end <= broadcast.size, spells(broadcast[start..end], sent)
   claim frame_at(broadcast, start) is some(found)
     and found.message == sent
     and found.size == end - start
@@ -109,7 +109,7 @@ proof fn finds_frame_from(broadcast: [u8], at: Size, start: Size, sent: Message)
 }
 
 proof fn scans_back_from(broadcast: [u8], at: Size, sent: [Message]) {
-  require at <= broadcast.size, holds_all(broadcast[at..], sent)
+  require at <= broadcast.size, spells_all(broadcast[at..], sent)
   decreases sent.size
   claim messages_among(pieces_from(broadcast, at)) == sent
   claim damage_among(pieces_from(broadcast, at)).is_empty()
