@@ -77,7 +77,7 @@ pub spec fn pieces_in(broadcast: [u8]) -> List<Piece> { pieces_from(broadcast, 0
 pub spec fn messages_in(broadcast: [u8]) -> List<Message> { messages_among(pieces_in(broadcast)) }
 
 pub spec fn messages_among(pieces: [Piece]) -> List<Message> {
-  pieces.flat_map(piece => if piece is :good(heard) { [heard] } else { [] })
+  pieces.flat_map(piece => if piece is :good(received) { [received] } else { [] })
 }
 
 pub spec fn damage_among(pieces: [Piece]) -> List<Damage> {
@@ -101,9 +101,9 @@ fn step_from(broadcast: [u8], at: Size) -> Step? {
   claim if result is some(step) { at < step.end <= broadcast.size }
   claim if result is some(step) {
     match step.piece {
-      :good(heard) => any start in 0..at + 1 {
+      :good(received) => any start in 0..at + 1 {
         frame_at(broadcast, start) is some(found)
-          and found.message == heard
+          and found.message == received
           and step.end == start + found.size
       }
       :damaged(run) => run.offset == at
@@ -157,8 +157,8 @@ data Found { message: Message, size: Size }
 // Returns the frame that the bytes start with, if it's a good one.
 fn decode(bytes: [u8]) -> Found? {
   payload = try unwrap(bytes)
-  heard = message.decode(payload) catch _ { return none }
-  Found { message: heard, size: overhead_bytes + payload.size }
+  received = message.decode(payload) catch _ { return none }
+  Found { message: received, size: overhead_bytes + payload.size }
 }
 
 pub spec fn wrapped(payload: [u8]) -> List<u8> {

@@ -11,7 +11,7 @@ test "each base is announced first, and again once the interval has passed" {
     ((site, time)) => observed(site, time, sky(1, 1))
   )
 
-  sent = messages_in(pack(observations, settings_for(50, 1)).bytes).map(heard => match heard {
+  sent = messages_in(pack(observations, settings_for(50, 1)).bytes).map(received => match received {
     :announcement(announcement) => "position {announcement.site.station}"
     :part(part) => "part {part.slot.batch.instant.base.station}"
   })
@@ -28,8 +28,8 @@ test "the frames hold the measurements, whatever order they came in" (
   site = site_at(1, 10)
   broadcast = pack([observed(site, 5, expected.reversed())], settings_for(frame_bytes, 255))
   var found = List<Measurement>()
-  for index, heard in messages_in(broadcast.bytes)[1..] {
-    :part(part) = heard else panic("only the first frame is an announcement")
+  for index, received in messages_in(broadcast.bytes)[1..] {
+    :part(part) = received else panic("only the first frame is an announcement")
     expect part.slot.index == index and part.slot.batch.frame_count == broadcast.frame_count - 1
     expect part.slot.batch.instant == Instant { base: site.base(), time: 5 }
     found += part.measurements

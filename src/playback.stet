@@ -55,12 +55,12 @@ pub fn play<E>(broadcast: [u8], followed: Station?, on_release: fn(Release) fail
     spec done = done + [piece]
     match piece {
       :damaged(run) => damage.push(run)
-      :good(heard) => {
-        extent = widened(extent, heard.time())
-        if not is_followed(heard.sender(), followed) { continue }
+      :good(received) => {
+        extent = widened(extent, received.time())
+        if not is_followed(received.sender(), followed) { continue }
 
         spec earlier = paver.heard
-        releases = paver.hear(heard)
+        releases = paver.hear(received)
         proof earlier_pieces_give_earlier_messages(done, pieces, followed)
         for at, release in releases {
           invariant every instant: Instant {

@@ -73,8 +73,8 @@ pub fn Receiver.new() -> Receiver {
 }
 
 // Returns the instants that this message releases.
-pub fn Receiver.hear(edit self, heard: Message) -> List<Release> {
-  claim @heard == old @heard + [heard]
+pub fn Receiver.hear(edit self, received: Message) -> List<Release> {
+  claim @heard == old @heard + [received]
   claim every release in result { release.comes_from(@heard) }
 
   // An instant is released once, by the message that makes it usable, and by no other.
@@ -87,28 +87,29 @@ pub fn Receiver.hear(edit self, heard: Message) -> List<Release> {
   spec earlier = @heard
   prove every instant: Instant {
     if arrivals.is_usable(earlier, instant) {
-      arrivals.is_usable(earlier + [heard], instant)
-        and arrivals.release_time(earlier + [heard], instant)
+      arrivals.is_usable(earlier + [received], instant)
+        and arrivals.release_time(earlier + [received], instant)
           == arrivals.release_time(earlier, instant)
-    } else if arrivals.is_usable(earlier + [heard], instant) {
-      arrivals.release_time(earlier + [heard], instant) == arrivals.clock_after(earlier + [heard])
+    } else if arrivals.is_usable(earlier + [received], instant) {
+      arrivals.release_time(earlier + [received], instant)
+        == arrivals.clock_after(earlier + [received])
     }
   } by {
-    arrivals.release_time_is_set_once(earlier, heard, instant)
+    arrivals.release_time_is_set_once(earlier, received, instant)
   }
 
-  base = match heard {
+  base = match received {
     :announcement(announcement) => announcement.site.base()
     :part(part) => part.slot.batch.instant.base
   }
 
-  if heard is :announcement(announcement) { @sites[base] = announcement.site }
-  if assemble(edit @assembler, heard, @heard) is some(complete) {
+  if received is :announcement(announcement) { @sites[base] = announcement.site }
+  if assemble(edit @assembler, received, @heard) is some(complete) {
     @awaiting_position.get_or_insert(base, []).push(complete)
   }
 
-  @heard = proof_only(@heard + [heard])
-  @clock = max(@clock, heard.time())
+  @heard = proof_only(@heard + [received])
+  @clock = max(@clock, received.time())
 
   site = @sites.get(base) else return []
   ready = @awaiting_position.swap_remove(base) else return []
@@ -240,14 +241,18 @@ spec fn has_assembled(parts: Assembler, heard: [Message]) -> Bool {
 }
 
 // Returns the instant that this message completes.
-fn assemble(edit parts: Assembler, heard: Message, earlier: ProofOnly<List<Message>>) -> Complete? {
+fn assemble(
+  edit parts: Assembler,
+  received: Message,
+  earlier: ProofOnly<List<Message>>,
+) -> Complete? {
   proved require has_assembled(parts, earlier)
-  claim has_assembled(parts, earlier + [heard])
+  claim has_assembled(parts, earlier + [received])
   claim if result is some(complete) {
-    heard is :part(part)
+    received is :part(part)
       and complete.batch == part.slot.batch
       and not (old parts.completed).has(complete.batch.instant)
-      and arrivals.have_arrived(earlier + [heard], complete.batch, complete.parts)
+      and arrivals.have_arrived(earlier + [received], complete.batch, complete.parts)
   }
 
   claim every instant: Instant {
@@ -255,19 +260,19 @@ fn assemble(edit parts: Assembler, heard: Message, earlier: ProofOnly<List<Messa
       == ((old parts.completed).has(instant) or result?.batch.instant == instant)
   }
 
-  complete = if heard is :part(part) { parts.add(part) } else { none }
+  complete = if received is :part(part) { parts.add(part) } else { none }
   prove every part: message.Part {
-    parts.heard.has(part) == (earlier + [heard]).has(:part(part))
+    parts.heard.has(part) == (earlier + [received]).has(:part(part))
   }
 
-  prove if heard is :part(part) and arrivals.is_whole(earlier + [heard], part.slot.batch) {
+  prove if received is :part(part) and arrivals.is_whole(earlier + [received], part.slot.batch) {
     parts.completed.has(part.slot.batch.instant)
   }
 
   prove every instant: Instant {
-    parts.completed.has(instant) == arrivals.has_all_frames(earlier + [heard], instant)
+    parts.completed.has(instant) == arrivals.has_all_frames(earlier + [received], instant)
   } by {
-    arrivals.only_a_part_completes(earlier, heard, instant)
+    arrivals.only_a_part_completes(earlier, received, instant)
   }
 
   complete

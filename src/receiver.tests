@@ -13,8 +13,8 @@ test "measurements wait for their own base's position" {
   ours = site_at(1, 10)
   other = each(site_at(2, 20), site_at(2, 10), site_at(1, 20))
   var receiver = Receiver.new()
-  for heard in [announcing(other, 0), whole_instant(ours, 1000), announcing(other, 1500)] {
-    expect receiver.hear(heard).is_empty()
+  for received in [announcing(other, 0), whole_instant(ours, 1000), announcing(other, 1500)] {
+    expect receiver.hear(received).is_empty()
   }
 
   expect receiver.outcomes().map(each => each.status) == [:no_position]
@@ -50,13 +50,13 @@ test "frames that are lost, repeated and mixed are released as the rules say" (
     arrived.push(arrival)
     site = sites[arrival.sender]
     parts = parts_of(observed(site, arrival.time, measured_by(arrival.sender, arrival.time)))
-    heard: Message = if half is some(index) {
+    received: Message = if half is some(index) {
       :part(parts[index])
     } else {
       announcing(site, arrival.time)
     }
 
-    for release in receiver.hear(heard) {
+    for release in receiver.hear(received) {
       time = release.complete.batch.instant.time
       expect release.site == site
       expect release.complete.parts.flat_map(part => part) == measured_by(arrival.sender, time)

@@ -46,8 +46,8 @@ pub fn observed(site: Site, time: Time, items: [Measurement]) -> Observation {
 
 pub fn messages_in(broadcast: [u8]) -> List<Message> {
   frame.scan(broadcast).map(piece => {
-    :good(heard) = piece else panic("the broadcast is damaged")
-    heard
+    :good(received) = piece else panic("the broadcast is damaged")
+    received
   })
 }
 
@@ -55,7 +55,8 @@ pub fn messages_in(broadcast: [u8]) -> List<Message> {
 pub fn parts_of(observation: Observation, frame_bytes: Int = 50) -> List<message.Part> {
   radio = fitter.Radio { frame_bytes, max_frames: 255 }
   broadcast = packer.pack([observation], Settings { radio, priority: [], announce_every: 1s })
-  messages_in(broadcast.bytes).filter_map(heard => if heard is :part(part) { part } else { none })
+  messages_in(broadcast.bytes)
+    .filter_map(received => if received is :part(part) { part } else { none })
 }
 
 pub fn announcement_frame(site: Site, time: Int) -> List<u8> {

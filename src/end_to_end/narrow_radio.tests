@@ -233,7 +233,7 @@ test "a waiting signal holds back those below it, unless it's the best or absent
 
 fn part_indexes(broadcast: [u8]) -> List<Int> {
   samples.messages_in(broadcast)
-    .filter_map(heard => if heard is :part(part) { part.slot.index } else { none })
+    .filter_map(received => if received is :part(part) { part.slot.index } else { none })
 }
 
 test "plan and pack both follow the plain model of a narrow radio" (seed: u64) with scenarios {

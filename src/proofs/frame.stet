@@ -2,16 +2,16 @@
 part of frame
 
 // A message is only ever taken from a frame whose size and checksum are right.
-pub proof fn uses_only_checked_frames(broadcast: [u8], heard: Message) {
-  require pieces_in(broadcast).has(:good(heard))
+pub proof fn uses_only_checked_frames(broadcast: [u8], received: Message) {
+  require pieces_in(broadcast).has(:good(received))
   claim any start in 0..broadcast.size {
     unwrap(broadcast[start..]) is some(payload)
       and broadcast[start..].starts_with(wrapped(payload))
       and message.decode(payload) returns found
-      and found == heard
+      and found == received
   }
 
-  comes_from_a_frame(broadcast, 0, heard)
+  comes_from_a_frame(broadcast, 0, received)
 }
 
 // Each byte that's in no good frame is reported.
@@ -74,15 +74,15 @@ proof fn intact_frame_decodes(broadcast: [u8], start: Size, end: Size, sent: Mes
     and found.size == end - start
 }
 
-proof fn comes_from_a_frame(broadcast: [u8], at: Size, heard: Message) {
-  require pieces_from(broadcast, at).has(:good(heard))
+proof fn comes_from_a_frame(broadcast: [u8], at: Size, received: Message) {
+  require pieces_from(broadcast, at).has(:good(received))
   decreases max(broadcast.size - at, 0)
   claim any start in 0..broadcast.size {
-    frame_at(broadcast, start) is some(found) and found.message == heard
+    frame_at(broadcast, start) is some(found) and found.message == received
   }
 
-  if step_from(broadcast, at) is some(step) and step.piece != :good(heard) {
-    comes_from_a_frame(broadcast, step.end, heard)
+  if step_from(broadcast, at) is some(step) and step.piece != :good(received) {
+    comes_from_a_frame(broadcast, step.end, received)
   }
 }
 
