@@ -117,7 +117,7 @@ fn first_waiting(measurements: [Measurement], priority: [Signal], waiting: [Sign
 fn with_fewer_satellites(measurements: [Measurement], settings: Settings, recent: Recent) -> Choice
     fails Shortage {
   proved require are_in_order(measurements)
-  proved require fitter.omits_nothing_that_fits([], measurements, settings.radio, settings.priority)
+  proved require fitter.best_signal_is_too_large(measurements, settings.radio, settings.priority)
   claim if succeeds {
     result.is_sound(measurements, settings) and result.heeds(recent, measurements, settings)
   }
@@ -233,7 +233,7 @@ pub spec fn Omitted.covers(self, cell: Cell) -> Bool {
 
 // Whether the best signal doesn't fit alone, and is sent for enough satellites and all that fit.
 spec fn Choice.must_omit_satellites(self, measurements: [Measurement], settings: Settings) -> Bool {
-  fitter.omits_nothing_that_fits([], measurements, settings.radio, settings.priority)
+  fitter.best_signal_is_too_large(measurements, settings.radio, settings.priority)
     and (settings.min_satellites is some(fewest) and @sent().size >= fewest)
     and carries_at_most(@sent().size, settings.radio)
     and every satellite in @omitted.satellites {
@@ -259,7 +259,7 @@ pub spec fn Choice.has_enough_satellites(
 // Whether the best signal doesn't fit, either whole or for as few satellites as are allowed.
 pub spec fn is_too_large(measurements: [Measurement], settings: Settings) -> Bool {
   opaque
-  fitter.omits_nothing_that_fits([], measurements, settings.radio, settings.priority)
+  fitter.best_signal_is_too_large(measurements, settings.radio, settings.priority)
     and if settings.min_satellites is some(fewest) and not measurements.is_empty() {
       carries_at_most(fewest - 1, settings.radio)
     }

@@ -29,7 +29,7 @@ pub fn fit(
   claim if result is some(parts) {
     is_best_fit(parts, measurements, radio, priority)
   } else {
-    omits_nothing_that_fits([], measurements, radio, priority)
+    best_signal_is_too_large(measurements, radio, priority)
   }
 
   claim if result is some(parts) and are_in_order(measurements) {
@@ -71,7 +71,7 @@ pub fn fit(
   }
 }
 
-// Whether the parts keep to the radio's limits, and hold all the measurements above some priority,
+// Whether the parts keep to the radio's limits, and have all the measurements above some priority,
 // once each, and nothing else. That priority has to be as low as it can be.
 pub spec fn is_best_fit(
   parts: [List<Measurement>],
@@ -102,6 +102,16 @@ pub spec fn omits_nothing_that_fits(
       }
     }
   }
+}
+
+// Whether even the best signal doesn't fit alone. If it did, sending an empty list would omit
+// something that fits.
+pub spec fn best_signal_is_too_large(
+  measurements: [Measurement],
+  radio: Radio,
+  priority: [Signal],
+) -> Bool {
+  omits_nothing_that_fits([], measurements, radio, priority)
 }
 
 pub spec fn is_within_limits(parts: [List<Measurement>], radio: Radio) -> Bool {
@@ -218,7 +228,7 @@ pub fn frames_needed(measurements: [Measurement], frame_bytes: FrameBytes) -> In
   frames
 }
 
-// Returns how many of the first measurements one frame can hold.
+// Returns how many of the first measurements one frame can carry.
 fn count_that_fits(measurements: [Measurement], frame_bytes: FrameBytes) -> Int {
   require measurements.size >= 1
   claim 1 <= result <= measurements.size

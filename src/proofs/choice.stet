@@ -69,7 +69,7 @@ proof fn nothing_fits(best: Signal, measurements: [Measurement], settings: Setti
   spec alone = measurements.filter(each => each.cell.signal == best)
 
   require are_in_order(measurements), is_best(best, measurements, settings.priority)
-  require fitter.omits_nothing_that_fits([], measurements, settings.radio, settings.priority)
+  require fitter.best_signal_is_too_large(measurements, settings.radio, settings.priority)
 
   claim alone.size > fitter.satellites_that_fit(settings.radio)
   claim every signal: Signal {
