@@ -3,28 +3,18 @@
 
 The frames are also read here, by a decoder that shares no code with the program.
 """
-import os
 import random
-import subprocess
 import zlib
 from collections import defaultdict
 from itertools import groupby
 from pathlib import Path
 
+from helpers import frames_in, number, rows_printed, run, second_of, stamp, write_tables
+
 SECONDS = 3600
 FRAME_BYTES = 200
 POSITION = "3922604.5521,-298873.0164,5003637.2310"
 rng = random.Random(1)
-
-
-def run(arguments, exit_code):
-    done = subprocess.run([os.environ["PROGRAM"], *arguments.split()], capture_output=True, text=True)
-    assert done.returncode == exit_code, done.stderr
-    return done.stdout.splitlines()[1:]
-
-
-def stamp(second):
-    return f"1970-01-01T{second // 3600:02}:{second // 60 % 60:02}:{second % 60:02}.000Z"
 
 
 def row(second, satellite, signal, range_mm, phase, strength):
@@ -44,20 +34,6 @@ def measure(second):
     ]
 
 
-def number(data):
-    return int.from_bytes(data, "big")
-
-
-def frames_in(broadcast):
-    at = 0
-    while at < len(broadcast):
-        frame = broadcast[at : at + 7 + number(broadcast[at + 1 : at + 3])]
-        assert frame[0] == 0xB7 and len(frame) <= FRAME_BYTES
-        assert zlib.crc32(frame[:-4]) == number(frame[-4:])
-        yield frame
-        at += len(frame)
-
-
 def marked(candidates, mask):
     return [each for at, each in enumerate(candidates) if mask[at // 8] & (0x80 >> at % 8)]
 
@@ -75,15 +51,14 @@ def rows_in(second, grid):
 measured = [measure(second) for second in range(SECONDS)]
 shuffled = [each for rows in measured for each in rows]
 rng.shuffle(shuffled)
-Path("stations.csv").write_text(f"station,x,y,z\n17,{POSITION}\n")
-Path("in.csv").write_text("time,station,satellite,signal,range,phase,strength\n" + "\n".join(shuffled))
+write_tables(shuffled, POSITION)
 run(f"pack in.csv -s stations.csv -o sent.bin --frame-bytes {FRAME_BYTES} --max-frames 255", 0)
 
-announcement, *frames = frames_in(Path("sent.bin").read_bytes())
+announcement, *frames = frames_in("sent.bin", FRAME_BYTES)
 parts = defaultdict(list)
 for frame in frames:
-    if frame[3] == 2:
-        parts[number(frame[6:12]) // 1000].append(frame)
+    if second_of(frame) is not None:
+        parts[second_of(frame)].append(frame)
 
 # Each part's header is as FORMAT.md says.
 fingerprint = zlib.crc32(announcement[12:27])
@@ -113,9 +88,10 @@ for second in range(SECONDS):
 Path("heard.bin").write_bytes(b"".join(heard))
 
 whole = [second for second in range(SECONDS) if second not in spoiled]
-assert run("decode heard.bin", 1) == [f"{each},{POSITION}" for second in whole for each in measured[second]]
+decoded = [",".join(cells) for cells in rows_printed("decode heard.bin", 1)]
+assert decoded == [f"{each},{POSITION}" for second in whole for each in measured[second]]
 
-released = [line[:24] for line in run("instants heard.bin", 1) if ",released," in line]
+released = [cells[0] for cells in rows_printed("instants heard.bin", 1) if cells[4] == "released"]
 assert released == [stamp(second) for second in whole]
 
 # A set lasts for two seconds, so it takes two spoiled instants in a row to leave a gap.
@@ -124,5 +100,5 @@ for is_gap, seconds in groupby(range(SECONDS), lambda second: {second - 1, secon
     if is_gap:
         seconds = list(seconds)
         expected.append([stamp(seconds[0]), stamp(seconds[-1] + 1), f"{len(seconds)}.000"])
-found = run(f"gaps heard.bin --to {stamp(SECONDS)}", 1)
-assert [line.split(",")[:3] for line in found] == expected
+found = rows_printed(f"gaps heard.bin --to {stamp(SECONDS)}", 1)
+assert [cells[:3] for cells in found] == expected

@@ -1,25 +1,13 @@
 #!/usr/bin/env python3
 """Packs an hour for narrow radios with $PROGRAM, and checks its plan against what's decoded."""
-import os
 import random
-import subprocess
 from collections import defaultdict
-from pathlib import Path
+
+from helpers import rows_printed, run, stamp, write_tables
 
 SECONDS = 3600
 HOLD = 30
 rng = random.Random(1)
-
-
-def run(arguments, exit_code):
-    command = [os.environ["PROGRAM"], *arguments.split()]
-    done = subprocess.run(command, capture_output=True, text=True, timeout=20)
-    assert done.returncode == exit_code, done.stderr
-    return [line.split(",") for line in done.stdout.splitlines()[1:]]
-
-
-def stamp(second):
-    return f"1970-01-01T00:{second // 60:02}:{second % 60:02}.000Z"
 
 
 def sky(second):
@@ -30,18 +18,17 @@ def sky(second):
 
 measured = [sky(second) for second in range(SECONDS)]
 rows = [f"{stamp(at)},17,{a},{b},0,0,{rng.randrange(256)}" for at in range(SECONDS) for a, b in measured[at]]
-Path("stations.csv").write_text("station,x,y,z\n17,1,2,6356752\n")
-Path("in.csv").write_text("time,station,satellite,signal,range,phase,strength\n" + "\n".join(rows))
+write_tables(rows)
 
 for frame_bytes, room in [(128, 32), (255, 76)]:
     options = f"in.csv -s stations.csv --frame-bytes {frame_bytes} --max-frames 4 --min-satellites 5 --hold {HOLD}s"
-    plan = run(f"plan {options}", 1)
+    plan = rows_printed(f"plan {options}", 1)
     run(f"pack {options} -o sent.bin", 0)
-    assert [row[:3] for row in plan] == [row[:3] for row in run("instants sent.bin", 0)]
+    assert [row[:3] for row in plan] == [row[:3] for row in rows_printed("instants sent.bin", 0)]
     assert len(plan) == SECONDS and any(row[5] for row in plan)
 
     decoded = defaultdict(set)
-    for time, _, satellite, signal, *_ in run("decode sent.bin", 0):
+    for time, _, satellite, signal, *_ in rows_printed("decode sent.bin", 0):
         decoded[time].add((int(satellite), int(signal)))
 
     free_from = defaultdict(int)

@@ -1,40 +1,14 @@
 #!/usr/bin/env python3
 """Packs an hour with $PROGRAM, with and without --send-twice, and loses one frame in twenty."""
-import os
 import random
-import subprocess
 from itertools import groupby
 from pathlib import Path
 
+from helpers import frames_in, rows_printed, run, second_of, stamp, write_tables
+
 SECONDS = 3600
+FRAME_BYTES = 200
 rng = random.Random(1)
-
-
-def run(arguments):
-    done = subprocess.run([os.environ["PROGRAM"], *arguments.split()], capture_output=True, text=True, timeout=20)
-    assert done.returncode in (0, 1), done.stderr
-    return done.returncode, done.stdout, done.stderr
-
-
-def cells(arguments):
-    return [line.split(",") for line in run(arguments)[1].splitlines()[1:]]
-
-
-def stamp(second):
-    return f"1970-01-01T00:{second // 60:02}:{second % 60:02}.000Z"
-
-
-def frames_in(name):
-    broadcast, at = Path(name).read_bytes(), 0
-    while at < len(broadcast):
-        size = 7 + int.from_bytes(broadcast[at + 1 : at + 3], "big")
-        yield broadcast[at : at + size]
-        at += size
-
-
-def second_of(frame):
-    """It's None for an announcement."""
-    return int.from_bytes(frame[6:12], "big") // 1000 if frame[3] == 2 else None
 
 
 def sky(second):
@@ -44,16 +18,15 @@ def sky(second):
 
 
 rows = [f"{stamp(at)},17,{a},{b},{rng.getrandbits(24)},0,45" for at in range(SECONDS) for a, b in sky(at)]
-Path("stations.csv").write_text("station,x,y,z\n17,1,2,6356752\n")
-Path("in.csv").write_text("time,station,satellite,signal,range,phase,strength\n" + "\n".join(rows))
+write_tables(rows)
 
 for max_frames in [8, 255]:
-    options = f"in.csv -s stations.csv --frame-bytes 200 --max-frames {max_frames}"
-    run(f"pack {options} -o once.bin")
-    run(f"pack {options} -o twice.bin --send-twice")
+    options = f"in.csv -s stations.csv --frame-bytes {FRAME_BYTES} --max-frames {max_frames}"
+    run(f"pack {options} -o once.bin", 0)
+    run(f"pack {options} -o twice.bin --send-twice", 0)
 
     expected, parts = [], []
-    for second, frames in groupby(frames_in("once.bin"), second_of):
+    for second, frames in groupby(frames_in("once.bin", FRAME_BYTES), second_of):
         frames = list(frames)
         if second is not None:
             frames = (frames * 2)[:max_frames]
@@ -61,15 +34,17 @@ for max_frames in [8, 255]:
         expected += frames
     assert Path("twice.bin").read_bytes() == b"".join(expected) and len(parts) == SECONDS
 
-    assert cells(f"plan {options} --send-twice") == [
-        [*row[:2], str(len(frames)), *row[3:]] for row, frames in zip(cells(f"plan {options}"), parts)
+    # Only the wider radio carries the largest instants whole.
+    planned_once = rows_printed(f"plan {options}", 0 if max_frames == 255 else 1)
+    assert rows_printed(f"plan {options} --send-twice", 1) == [
+        [*row[:2], str(len(frames)), *row[3:]] for row, frames in zip(planned_once, parts)
     ]
     for command in ["decode", "instants", "gaps"]:
-        assert run(f"{command} twice.bin") == run(f"{command} once.bin")
+        assert run(f"{command} twice.bin", 0) == run(f"{command} once.bin", 0)
 
     # An instant is lost only if some frame of it is lost every time that it's sent.
     heard = expected[:1] + [frame for frame in expected[1:] if rng.randrange(20) > 0]
     Path("heard.bin").write_bytes(b"".join(heard))
     arrived = set(heard)
-    released = [row[0] for row in cells("instants heard.bin") if row[4] == "released"]
+    released = [row[0] for row in rows_printed("instants heard.bin", 1) if row[4] == "released"]
     assert released == [stamp(second) for second, frames in enumerate(parts) if arrived.issuperset(frames)]
