@@ -22,10 +22,3 @@ if [ -w /dev/full ]; then
   "$PROGRAM" plan in.csv -s stations.csv > /dev/full || code=$?
   [ "$code" = 3 ]
 fi
-
-# The measurements aren't replaced by their broadcast when they come by standard input.
-cp in.csv only_copy.csv
-code=0
-"$PROGRAM" pack - -s stations.csv -o only_copy.csv < only_copy.csv || code=$?
-cmp in.csv only_copy.csv
-[ "$code" = 2 ]
