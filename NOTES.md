@@ -16,26 +16,21 @@
 These hold against accidents, and not against made-up input, since only `pack` writes frames.
 
 ## Other rules
-- A base that was moved is a different base, even if it kept its number. The 32-bit fingerprint is enough to tell them apart.
-- Any base counts, unless `--station` names one.
+- A base that was moved is a different base, even if it kept its number.
 - Two bases that used one number at once are reported wherever that is in the recording, even outside `--from` and `--to`. "First" means the earliest time, and not the first to arrive. An announcement alone isn't an instant, so it doesn't count.
-- An announcement doesn't count toward `--max-frames`.
-- `pack` doesn't regroup measurements to save a signal. Frames are filled in order of satellite and then signal, and "doesn't fit" means in that order.
-- An instant whose best signal doesn't fit refuses the whole input, unless `--min-satellites` is given and that many fit. Then its other signals all count as crowded out.
-- Any signal but an instant's best is dropped from all of its satellites at once. Without `--hold`, each instant is judged afresh.
+- When satellites are left out to fit an instant's best signal, its other signals all count as crowded out.
+- Any signal but an instant's best is dropped from all of its satellites at once.
 - A signal that's crowded out while it's waiting starts its wait again. Waits don't carry over from one run of `pack` to the next.
-- `--hold 0s` is refused, as `--announce-every 0s` is.
+- `--hold`, `--announce-every` and `--max-age` take a whole number of milliseconds, above 0.
 - Summaries write large numbers with commas, as in `everything fits in 2,048 frames an instant`. Tables don't.
 - Signals that `-p` doesn't name rank below those that it does, with the lowest number best.
 - A station's position is announced before its first instant, and before the first that's `--announce-every` later.
-- A station has one position in a run of `pack`. For a base that moved, pack each setup and join the files.
 - A stations' row that can't be read as numbers to 4 places is refused for that, before its distance from the Earth's center is judged.
 - Spaces around a `base_x`, `base_y` or `base_z` field are ignored, so one with only spaces is blank. One that isn't a number is refused like one that differs.
 - Tabs, no-break spaces and any other white space count as spaces around a header.
 - `--from` and `--to` take just the times that the measurements' table does, so they refuse a leap second.
 - A frame that lost its last bytes still counts as good if the next frame begins with the same ones, and so does that next frame.
-- `pack` refuses a table with no rows, a repeated station or cell, and an output file that's one of its inputs, whether that's named or given by `<`. It can't tell what's behind a pipe or `-o -`. A refusal leaves the output as it was.
+- `pack` refuses a table with no rows, a repeated station, or two values for one satellite and signal in an instant. A table that's given by `<` counts as an input that it won't save over. A refusal leaves the output as it was.
 - Frames may arrive in any order, and repeats are ignored. If an instant was packed in two ways, the first to be whole is used.
 - `decode` prints instants in the order of their release, even those that were stale by then. Those that waited for the same announcement come in the order that they became complete. `instants` lists them by time, and can't list one of which no frame arrived.
-- A set is usable from its release, and fresh while its age is under `--max-age`, which is 2 seconds by default. Age counts from when it was measured.
 - By default `gaps` covers the time from the earliest frame until the last instant would have gone stale, or through the latest frame if that's later. With `--station`, that's the followed station's last instant, but any station's frames. With no good frames, it needs `--from` and `--to`. It never judges the last millisecond of 9999, since that period's end can't be written.
