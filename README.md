@@ -9,8 +9,8 @@ decodes saved broadcasts into tables, and shows when the paver had nothing to st
 - A *frame* is one radio message. It carries either a part of an instant, or an *announcement* of the
   base's position. The format is invented, and [FORMAT.md](FORMAT.md) describes it.
 - An instant is *released* to the paver once all its frames and its own base's position have arrived.
-- A *gap* is a time when the paver had no complete, fresh set. By default, that means no released
-  instant that was measured less than 2 seconds before.
+- A *gap* is a time when the paver had no complete, fresh set. That means no released instant
+  that was measured less than `--max-age` before, which is 2 seconds by default.
 
 ## Try it
 
